@@ -1,0 +1,18 @@
+# Notes
+
+## Open questions
+SPEC.md leaves these open. Each says what the package does for now.
+
+- **What happens to a merged cell that a paste covers only partly?** It's trimmed, as it would be by a deleted row, and keeps its content. The paste isn't refused.
+- **Does a row that's inserted through a merged cell cut it?** No, the cell grows. A row that's inserted along its edge leaves it alone.
+- **May the last row or column be deleted?** Yes. A grid with no rows still has its columns, and the other way round.
+- **What does a span of 0 mean in uneven rows?** It's repaired to 1. In HTML, `rowspan="0"` means "to the end of the section", so a caller that reads HTML has to work that number out first.
+
+## Rules that must always hold
+1. Every position is covered by exactly one rectangular cell.
+2. A selection expands to the smallest rectangle that cuts through no cell.
+3. Deleting a row or a column keeps the content of any cell that also extends into a surviving one. Inserting loses nothing.
+4. A merge hands me the content of every cell that it joins, once each, in reading order. Merging and splitting leave the other cells alone.
+5. A pasted table arrives exactly as it was, and only the cells that it covers completely are lost.
+6. Building from uneven rows loses no cell, and tells me of every repair.
+7. An edit that's refused changes nothing.
