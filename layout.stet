@@ -1,6 +1,7 @@
 // The shape of a grid: which rectangle covers each position. It knows nothing of contents.
 
 import ./geometry { Area, Position, Span }
+import ./matrix { fill }
 
 // Each position records the whole extent of its cell, so a lookup never has to search. The two
 // halves of that extent are kept apart, as mirror images, so that code which is written for columns
@@ -9,8 +10,18 @@ pub type Layout {
   column_spans: List<List<Span>>,  // By row, and then by column.
   row_spans: List<List<Span>>,     // By column, and then by row.
 }
-  claim is_rectangular(@column_spans, @row_spans)
-  claim is_tiled(@column_spans, @row_spans)
+  claim every row in @column_spans { row.size == @row_spans.size }
+  claim every column in @row_spans { column.size == @column_spans.size }
+  // Each position is covered by a rectangle that's inside the layout.
+  claim every p: Position {
+    if @has(p) { @area_at(p).has(p) and @contains(@area_at(p)) }
+  }
+  // It's covered by no other, since all the positions of a rectangle record the same one.
+  claim every p: Position {
+    every q: Position {
+      if @has(p) and @has(q) and @area_at(p).has(q) { @area_at(q) == @area_at(p) }
+    }
+  }
 
 // Makes a layout in which nothing is merged.
 pub fn Layout.new(row_count: Size, column_count: Size) -> Layout {
@@ -55,27 +66,144 @@ pub fn Layout.is_anchor(self, position: Position) -> Bool {
   @area_at(position).top_left() == position
 }
 
-spec fn is_rectangular(column_spans: [List<Span>], row_spans: [List<Span>]) -> Bool {
-  (every row in column_spans { row.size == row_spans.size })
-    and every column in row_spans { column.size == column_spans.size }
+// The top left positions of the cells that begin in an area, in reading order.
+pub fn Layout.anchors_in(self, area: Area) -> List<Position> {
+  require @contains(area)
+  claim every p: Position { result.has(p) == (area.has(p) and @is_anchor(p)) }
+  claim every i in 1..result.size { result[i - 1].is_before(result[i]) }
+
+  var anchors = List<Position>()
+  for row in area.rows.start..area.rows.end {
+    invariant every p: Position {
+      anchors.has(p) == (area.has(p) and @is_anchor(p) and p.row < row)
+    }
+
+    invariant every i in 1..anchors.size { anchors[i - 1].is_before(anchors[i]) }
+
+    for column in area.columns.start..area.columns.end {
+      invariant every p: Position {
+        anchors.has(p) == (area.has(p) and @is_anchor(p) and p.is_before(Position(row, column)))
+      }
+
+      invariant every i in 1..anchors.size { anchors[i - 1].is_before(anchors[i]) }
+
+      if @is_anchor(Position(row, column)) { anchors.push(Position(row, column)) }
+    }
+  }
+
+  anchors
 }
 
-// Each position records a rectangle that's inside the layout and has that position, and all the
-// positions of that rectangle record the same one.
-spec fn is_tiled(column_spans: [List<Span>], row_spans: [List<Span>]) -> Bool {
-  require is_rectangular(column_spans, row_spans)
+// Returns the smallest area that contains the selection and cuts through no cell.
+pub fn Layout.expand(self, selection: Area) -> Area {
+  require @contains(selection)
+  claim @contains(result) and result.contains(selection) and @cuts_no_cell(result)
+  claim every other: Area {
+    if other.contains(selection) and @cuts_no_cell(other) { other.contains(result) }
+  }
 
-  every row in 0..column_spans.size {
-    every column in 0..row_spans.size {
-      rows = row_spans[column][row]
-      columns = column_spans[row][column]
-      rows.start <= row < rows.end <= column_spans.size
-        and columns.start <= column < columns.end <= row_spans.size
-        and every r in rows.start..rows.end {
-          every c in columns.start..columns.end {
-            row_spans[c][r] == rows and column_spans[r][c] == columns
-          }
-        }
+  claim terminates
+
+  // Each cell that's taken in may bring more positions. Only those are looked at next, since
+  // starting over would take quadratic time on cells that are staggered like bricks.
+  var seen = selection, wanted = @hull_of_cells(selection)
+  while seen != wanted {
+    invariant @contains(wanted) and wanted.contains(seen) and seen.contains(selection)
+    invariant every p: Position {
+      if seen.has(p) { wanted.contains(@area_at(p)) }
     }
+
+    invariant every other: Area {
+      if other.contains(selection) and @cuts_no_cell(other) { other.contains(wanted) }
+    }
+
+    decreases @row_count() + @column_count() - seen.rows.size() - seen.columns.size()
+
+    strip = next_strip(seen, wanted)
+    seen = seen.hull(strip)
+    wanted = wanted.hull(@hull_of_cells(strip))
+  }
+
+  wanted
+}
+
+// Returns a part of `outer` that runs along one whole side of `inner`.
+fn next_strip(inner: Area, outer: Area) -> Area {
+  require outer.contains(inner) and outer != inner
+
+  Area { rows, columns } = inner
+  if outer.rows.start < rows.start { return Area(Span(outer.rows.start, rows.start), columns) }
+  if rows.end < outer.rows.end { return Area(Span(rows.end, outer.rows.end), columns) }
+  if columns.end < outer.columns.end { return Area(rows, Span(columns.end, outer.columns.end)) }
+  Area(rows, Span(outer.columns.start, columns.start))
+}
+
+// The smallest area that contains every cell that has a position in this one. A cell that reaches
+// past a side has a position along that side, so the inside isn't looked at.
+fn Layout.hull_of_cells(self, area: Area) -> Area {
+  require @contains(area)
+  claim @contains(result) and result.contains(area)
+  claim every p: Position {
+    if area.has(p) { result.contains(@area_at(p)) }
+  }
+
+  claim every other: Area {
+    if other.contains(area) and @cuts_no_cell(other) { other.contains(result) }
+  }
+
+  Area { rows, columns } = area
+  var hull = area
+  for row in rows.start..rows.end {
+    hull = hull.hull(@area_at(Position(row, columns.start)))
+    hull = hull.hull(@area_at(Position(row, columns.end - 1)))
+  }
+
+  for column in columns.start..columns.end {
+    hull = hull.hull(@area_at(Position(rows.start, column)))
+    hull = hull.hull(@area_at(Position(rows.end - 1, column)))
+  }
+
+  hull
+}
+
+// Makes an area one cell.
+pub fn Layout.join(edit self, area: Area) {
+  require @contains(area)
+  proved require @cuts_no_cell(area)
+  claim @is_same_size(old self)
+  claim every p: Position {
+    if @has(p) {
+      @area_at(p) == if area.has(p) { area } else { (old self).area_at(p) }
+    }
+  }
+
+  fill(edit @column_spans, area.rows, area.columns, area.columns)
+  fill(edit @row_spans, area.columns, area.rows, area.rows)
+}
+
+pub spec fn Layout.is_same_size(self, other: Layout) -> Bool {
+  @row_count() == other.row_count() and @column_count() == other.column_count()
+}
+
+// Whether each cell is either all inside an area or all outside it.
+pub spec fn Layout.cuts_no_cell(self, area: Area) -> Bool {
+  every p: Position {
+    if @has(p) and area.has(p) { area.contains(@area_at(p)) }
+  }
+}
+
+// Any position of a cell finds that same cell.
+pub proof fn shares_cell(layout: Layout, p: Position, q: Position) {
+  require layout.has(p) and layout.area_at(p).has(q)
+  claim layout.has(q) and layout.area_at(q) == layout.area_at(p)
+}
+
+// If an area cuts no cell, a cell that has a position outside it has its content outside it too.
+pub proof fn outside_stays_outside(layout: Layout, area: Area) {
+  require layout.cuts_no_cell(area)
+  claim every p: Position {
+    if layout.has(p) and not area.has(p) { not area.has(layout.area_at(p).top_left()) }
+  } by {
+    shares_cell(layout, p, layout.area_at(p).top_left())
   }
 }

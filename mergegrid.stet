@@ -5,6 +5,7 @@ pub module
 
 import ./geometry
 import ./layout { Layout }
+import ./matrix
 
 pub type Position = geometry.Position
 pub type Span = geometry.Span
@@ -53,6 +54,9 @@ pub fn Grid.column_count(self) -> Size { @layout.column_count() }
 
 pub fn Grid.has(self, position: Position) -> Bool { @layout.has(position) }
 
+// Whether all of an area is inside the grid.
+pub fn Grid.contains(self, area: Area) -> Bool { @layout.contains(area) }
+
 // Returns the cell that covers a position, or none if that's outside the grid.
 pub fn Grid.cell_at(self, position: Position) -> Cell<T>? {
   claim (result is not none) == @has(position)
@@ -86,6 +90,102 @@ pub fn Grid.set(edit self, position: Position, take content: T) fails OutOfBound
   @contents[anchor.row][anchor.column] = content
 }
 
+// Returns the selection that a drag between two positions makes, in either direction. That's the
+// smallest rectangle that has both and cuts through no cell.
+pub fn Grid.select(self, from: Position, to: Position) -> Area fails OutOfBounds {
+  claim fails == not (@has(from) and @has(to))
+  claim if succeeds {
+    result.has(from) and result.has(to) and @is_selectable(result)
+  }
+
+  claim if succeeds {
+    every other: Area {
+      if other.has(from) and other.has(to) and @is_selectable(other) { other.contains(result) }
+    }
+  }
+
+  if not (@has(from) and @has(to)) { fail OutOfBounds {} }
+  @layout.expand(Area.at(from).hull(Area.at(to)))
+}
+
+// Returns the smallest rectangle that contains the selection and cuts through no cell.
+pub fn Grid.expand(self, selection: Area) -> Area fails OutOfBounds {
+  claim fails == not @contains(selection)
+  claim if succeeds { result.contains(selection) and @is_selectable(result) }
+  claim if succeeds {
+    every other: Area {
+      if other.contains(selection) and @is_selectable(other) { other.contains(result) }
+    }
+  }
+
+  if not @contains(selection) { fail OutOfBounds {} }
+  @layout.expand(selection)
+}
+
+// Expands the selection, makes it one cell, and returns that cell's area. `combine` is given the
+// contents of the cells that are joined, in reading order, and returns the new cell's. It isn't
+// called if the selection is one cell already. If it fails, the grid is left as it was.
+pub fn Grid.merge<T: Owned + Copy, E>(
+  edit self,
+  selection: Area,
+  combine: fn([T]) -> T fails E,
+) -> ignorable Area fails OutOfBounds | E {
+  claim if fails { identical(self, old self) }
+  claim (fails OutOfBounds) == not (old self).contains(selection)
+  claim if succeeds {
+    result == (old self).expand(selection) and @is_same_size(old self)
+  }
+
+  claim if succeeds {
+    every p: Position {
+      if @has(p) {
+        if result.has(p) { @area(p) == result } else { @has_same_cell(old self, p) }
+      }
+    }
+  }
+
+  claim if succeeds {
+    spec first = result.top_left()
+    if result == (old self).area(first) {
+      identical(self, old self)
+    } else {
+      identical(@content(first), combine((old self).contents_in(result)))
+    }
+  }
+
+  area = @expand(selection)
+  if area == @layout.area_at(area.top_left()) { return area }
+  content = combine(@contents_in(area))
+  @put(area, content)
+  area
+}
+
+// The contents of the cells that begin in an area, in reading order.
+fn Grid.contents_in(self, area: Area) -> List<T> {
+  require @contains(area)
+
+  @layout.anchors_in(area).map(p => @contents[p.row][p.column])
+}
+
+// Replaces the cells of an area with one cell.
+fn Grid.put(edit self, area: Area, take content: T) {
+  require @contains(area)
+  proved require @is_selectable(area)
+  claim @is_same_size(old self) and identical(@blank, old @blank)
+  claim every p: Position {
+    if area.has(p) {
+      @area(p) == area and identical(@content(p), old content)
+    } else if @has(p) {
+      @has_same_cell(old self, p)
+    }
+  }
+
+  proof layout.outside_stays_outside(@layout, area)
+  @layout.join(area)
+  matrix.fill(edit @contents, area.rows, area.columns, @blank)
+  @contents[area.rows.start][area.columns.start] = content
+}
+
 // The claims above are written in these terms.
 
 // The area of the cell that covers a position.
@@ -105,4 +205,19 @@ pub spec fn Grid.content(self, p: Position) -> T {
 // Whether a position is a blank cell by itself.
 pub spec fn Grid.is_fresh(self, p: Position) -> Bool {
   @has(p) and @area(p).is_single() and identical(@content(p), @blank)
+}
+
+// Whether an area is inside the grid, and cuts through no cell.
+pub spec fn Grid.is_selectable(self, area: Area) -> Bool {
+  @contains(area) and @layout.cuts_no_cell(area)
+}
+
+pub spec fn Grid.is_same_size(self, other: Grid<T>) -> Bool { @layout.is_same_size(other.layout) }
+
+// Whether the cell that covers a position has the same area and content in both grids.
+pub spec fn Grid.has_same_cell(self, other: Grid<T>, p: Position) -> Bool {
+  @has(p)
+    and other.has(p)
+    and @area(p) == other.area(p)
+    and identical(@content(p), other.content(p))
 }

@@ -1,3 +1,5 @@
+import mergegrid { Area, Grid, OutOfBounds, Position, Span }
+
 test "a new grid has a blank cell at each position, and nothing outside" {
   grid = Grid<Text>.new(2, 3, "-")
   expect grid.row_count() == 2 and grid.column_count() == 3

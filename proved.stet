@@ -1,0 +1,10 @@
+// This file is only here for its proofs. The claims of a function that takes a closure are only
+// confirmed if something calls it.
+
+import ./mergegrid { Area, Grid }
+
+pub data TooLong {}
+
+pub fn merge_lines(edit grid: Grid<Text>, selection: Area) -> Area {
+  grid.merge(selection, lines => if lines.size > 3 { fail TooLong {} } else { lines.join("\n") })
+}

@@ -1,0 +1,41 @@
+// Lets a test write a grid as one line, such as "a < b / ^ ^ .". A slash ends a row, and a dot is a
+// blank cell. "<" continues a cell along its top row, and "^" continues the cell above.
+
+import mergegrid { Area, Grid, Position, Span }
+
+pub fn picture_of(grid: Grid<Text>) -> Text {
+  List
+    .filled_by(grid.row_count(), row => {
+      List.filled_by(grid.column_count(), column => mark_at(grid, Position(row, column))).join(" ")
+    })
+    .join(" / ")
+}
+
+fn mark_at(grid: Grid<Text>, position: Position) -> Text {
+  cell = grid.cell_at(position) else panic("a position isn't covered")
+  if position.row > cell.area.rows.start { return "^" }
+  if position.column > cell.area.columns.start { "<" } else { cell.content }
+}
+
+pub fn grid_of(picture: Str) -> Grid<Text> {
+  marks = picture.split('/').map(row => row.words().list())
+  var grid = Grid<Text>.new(marks.size, marks[0].size, ".")
+  for top, row in marks {
+    for left, mark in row {
+      if mark == "<" or mark == "^" { continue }
+      var bottom = top + 1, right = left + 1
+      while right < row.size and row[right] == "<" { right += 1 }
+      while bottom < marks.size and marks[bottom][left] == "^" { bottom += 1 }
+      grid.merge(area(top, left, bottom, right), _ => "")
+      grid.set(Position(top, left), mark)
+    }
+  }
+
+  if picture_of(grid) != picture { panic("that picture isn't of a grid") }
+  grid
+}
+
+// The bottom row and the right column are just outside the area.
+pub fn area(top: Size, left: Size, bottom: Size, right: Size) -> Area {
+  Area(Span(top, bottom), Span(left, right))
+}
