@@ -1,7 +1,7 @@
 // The shape of a grid: which rectangle covers each position. It knows nothing of contents.
 
 import ./geometry { Area, Position, Span }
-import ./matrix { fill }
+import ./matrix { fill, fill_by }
 
 // Each position records the whole extent of its cell, so a lookup never has to search. The two
 // halves of that extent are kept apart, as mirror images, so that code which is written for columns
@@ -179,6 +179,21 @@ pub fn Layout.join(edit self, area: Area) {
 
   fill(edit @column_spans, area.rows, area.columns, area.columns)
   fill(edit @row_spans, area.columns, area.rows, area.rows)
+}
+
+// Makes each position of an area a cell by itself.
+pub fn Layout.separate(edit self, area: Area) {
+  require @contains(area)
+  proved require @cuts_no_cell(area)
+  claim @is_same_size(old self)
+  claim every p: Position {
+    if @has(p) {
+      @area_at(p) == if area.has(p) { Area.at(p) } else { (old self).area_at(p) }
+    }
+  }
+
+  fill_by(edit @column_spans, area.rows, area.columns, (_, column) => Span.at(column))
+  fill_by(edit @row_spans, area.columns, area.rows, (_, row) => Span.at(row))
 }
 
 pub spec fn Layout.is_same_size(self, other: Layout) -> Bool {

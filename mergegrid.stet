@@ -160,6 +160,33 @@ pub fn Grid.merge<T: Owned + Copy, E>(
   area
 }
 
+// Splits the cell that covers a position into single cells, and returns the area that it had. The
+// top left one keeps its content, and the others are blank.
+pub fn Grid.split(edit self, position: Position) -> ignorable Area fails OutOfBounds {
+  claim fails == not (old self).has(position)
+  claim if fails { identical(self, old self) }
+  claim if succeeds {
+    result == (old self).area(position) and @is_same_size(old self)
+  }
+
+  claim if succeeds {
+    every p: Position {
+      if p == result.top_left() {
+        @area(p).is_single() and identical(@content(p), (old self).content(position))
+      } else if result.has(p) {
+        @is_fresh(p)
+      } else if @has(p) {
+        @has_same_cell(old self, p)
+      }
+    }
+  }
+
+  if not @has(position) { fail OutOfBounds {} }
+  area = @layout.area_at(position)
+  @layout.separate(area)
+  area
+}
+
 // The contents of the cells that begin in an area, in reading order.
 fn Grid.contents_in(self, area: Area) -> List<T> {
   require @contains(area)

@@ -57,3 +57,17 @@ test "any position of a merged cell reaches its content" {
   grid.set(Position(1, 1), "b")
   expect grid.cell_at(Position(each(0, 1), each(0, 1)))?.content == "b"
 }
+
+test "a split leaves the content at the top left, and doesn't bring back what was merged" {
+  var grid = grid_of("a b x / c d ^")
+  grid.merge(area(0, 0, 2, 2), texts => texts.join(""))
+  expect grid.split(Position(1, 1)) == area(0, 0, 2, 2)
+  expect picture_of(grid) == "abcd . x / . . ^"
+}
+
+test "splitting a single cell changes nothing, and one outside the grid is refused" {
+  var grid = grid_of("a b <")
+  grid.split(Position(0, 0))
+  expect grid.split(Position(0, 3)) fails OutOfBounds {}
+  expect picture_of(grid) == "a b <"
+}
