@@ -1,0 +1,86 @@
+// Makes the same edits to a grid and to the model, and compares them after each one.
+
+import mergegrid { Area, Grid, Position }
+import random
+import ./model { Rect, Model, single }
+
+// The numbers reach just outside the grid, so that some edits are refused.
+fn any_position(edit rng: random.Rng, model: Model) -> Position {
+  Position(rng.below(model.height + 2) - 1, rng.below(model.width + 2) - 1)
+}
+
+fn rect_of(area: Area) -> Rect {
+  Area { rows, columns } = area
+  Rect { top: rows.start, left: columns.start, bottom: rows.end, right: columns.end }
+}
+
+type Edit = set | merge | split
+
+fn edit_both(edit grid: Grid<Text>, edit model: Model, edit rng: random.Rng) {
+  at = any_position(edit rng, model)
+  Position { row, column } = at
+  var is_accepted = true
+  {
+    match Edit.all[rng.below(Edit.all.size)] {
+      :set => {
+        text = "{rng.below(1000)}"
+        is_accepted = model.set(row, column, text)
+        grid.set(at, text)
+      }
+      :merge => {
+        // Small merges leave more cells for later edits to cut through.
+        to = Position(row + rng.below(3) - 1, column + rng.below(3) - 1)
+        is_accepted = model.merge(single(row, column), single(to.row, to.column))
+        grid.merge(grid.select(at, to), texts => texts.join("+"))
+      }
+      :split => {
+        is_accepted = model.split(row, column)
+        grid.split(at)
+      }
+    }
+  } catch _ {
+    expect not is_accepted
+    return
+  }
+
+  expect is_accepted
+}
+
+fn expect_same(grid: Grid<Text>, model: Model) {
+  expect grid.row_count() == model.height and grid.column_count() == model.width
+  for row in -1..=model.height {
+    for column in -1..=model.width {
+      cell = grid.cell_at(Position(row, column))
+      tile = model.tile_at(row, column)
+      expect cell.map(found => rect_of(found.area)) == tile?.rect
+      expect cell.map(found => found.content[..]) == tile.map(found => found.text[..])
+    }
+  }
+}
+
+// A grid whose cells all have different contents.
+fn numbered(height: Size, width: Size) -> (Grid<Text>, Model) {
+  var grid = Grid<Text>.new(height, width, "."), model = Model(height, width)
+  for row in 0..height {
+    for column in 0..width {
+      grid.set(Position(row, column), "r{row}c{column}")
+      _ = model.set(row, column, "r{row}c{column}")
+    }
+  }
+
+  (grid, model)
+}
+
+test "a grid agrees with a plain list of rectangles" (seed: u64) {
+  var rng = random.new(seed)
+  var (grid, model) = numbered(rng.below(7), rng.below(7))
+  for _ in 0..40 {
+    edit_both(edit grid, edit model, edit rng)
+    expect_same(grid, model)
+
+    from = any_position(edit rng, model)
+    to = any_position(edit rng, model)
+    selected: Rect? = rect_of(grid.select(from, to)) catch _ { none }
+    expect selected == model.select(single(from.row, from.column), single(to.row, to.column))
+  }
+}

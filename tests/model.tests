@@ -1,0 +1,87 @@
+// A slow, plain table to compare the package with. It's only a list of rectangles, and it calls
+// nothing of the package's.
+
+// The bottom row and the right column are just outside it.
+pub data Rect { top: Int, left: Int, bottom: Int, right: Int }
+
+pub fn single(row: Int, column: Int) -> Rect {
+  Rect { top: row, left: column, bottom: row + 1, right: column + 1 }
+}
+
+pub fn Rect.contains(self, other: Rect) -> Bool {
+  @top <= other.top and @left <= other.left and other.bottom <= @bottom and other.right <= @right
+}
+
+pub fn Rect.overlaps(self, other: Rect) -> Bool {
+  @top < other.bottom and other.top < @bottom and @left < other.right and other.left < @right
+}
+
+pub data Tile { rect: Rect, text: Text }
+
+pub data Model { height: Int, width: Int, tiles: List<Tile> }
+
+pub fn Model.new(height: Int, width: Int) -> Model {
+  var model = Model { height, width, tiles: [] }
+  model.tidy()
+  model
+}
+
+// Puts a blank tile in each gap, and sorts the tiles into reading order.
+fn Model.tidy(edit self) {
+  for row in 0..@height {
+    for column in 0..@width {
+      if @tile_at(row, column) is none {
+        @tiles.push(Tile { rect: single(row, column), text: "." })
+      }
+    }
+  }
+
+  @tiles.sort_by(tile => (tile.rect.top, tile.rect.left))
+}
+
+pub fn Model.tile_at(self, row: Int, column: Int) -> Tile? {
+  @tiles.first_where(tile => tile.rect.contains(single(row, column)))
+}
+
+// Tries every rectangle that has both positions.
+pub fn Model.select(self, a: Rect, b: Rect) -> Rect? {
+  var uncut = List<Rect>()
+  for top in 0..=min(a.top, b.top) {
+    for left in 0..=min(a.left, b.left) {
+      for bottom in max(a.bottom, b.bottom)..=@height {
+        for right in max(a.right, b.right)..=@width {
+          rect = Rect { top, left, bottom, right }
+          if @tiles.all(tile => rect.contains(tile.rect) or not rect.overlaps(tile.rect)) {
+            uncut.push(rect)
+          }
+        }
+      }
+    }
+  }
+
+  uncut.min_by(rect => (rect.bottom - rect.top) * (rect.right - rect.left))
+}
+
+// Each edit returns false if it's refused.
+
+pub fn Model.set(edit self, row: Int, column: Int, text: Str) -> Bool {
+  edit tile = @tiles.first_where(each => each.rect.contains(single(row, column))) else return false
+  tile.text = text
+  true
+}
+
+pub fn Model.merge(edit self, a: Rect, b: Rect) -> Bool {
+  rect = @select(a, b) else return false
+  text = @tiles.filter(tile => rect.contains(tile.rect)).map(tile => tile.text).join("+")
+  @tiles.retain(tile => not rect.contains(tile.rect))
+  @tiles.push(Tile { rect, text })
+  @tidy()
+  true
+}
+
+pub fn Model.split(edit self, row: Int, column: Int) -> Bool {
+  edit tile = @tiles.first_where(each => each.rect.contains(single(row, column))) else return false
+  tile.rect = single(tile.rect.top, tile.rect.left)
+  @tidy()
+  true
+}
