@@ -1,5 +1,7 @@
 // Positions and rectangles. Rows and columns count from 0, at the top left.
 
+pub type Axis = rows | columns
+
 pub data Position { row: Int, column: Int }
 
 pub fn Position.new(row: Int, column: Int) -> Position { Position { row, column } }
@@ -7,6 +9,15 @@ pub fn Position.new(row: Int, column: Int) -> Position { Position { row, column 
 // Whether this comes first in reading order, which goes along each row from the top one down.
 pub fn Position.is_before(self, other: Position) -> Bool {
   @row < other.row or (@row == other.row and @column < other.column)
+}
+
+// Its row or its column.
+pub fn Position.line(self, axis: Axis) -> Int {
+  if axis is :rows { @row } else { @column }
+}
+
+pub fn Position.with_line(self, axis: Axis, line: Int) -> Position {
+  if axis is :rows { Position(line, @column) } else { Position(@row, line) }
 }
 
 // One or more lines that are next to each other, from `start` up to but not including `end`. A line
@@ -27,6 +38,12 @@ pub fn Span.contains(self, other: Span) -> Bool { @start <= other.start and othe
 // The smallest span that contains both.
 pub fn Span.hull(self, other: Span) -> Span { Span(min(@start, other.start), max(@end, other.end)) }
 
+// What a span becomes when lines are inserted before line `at`. It grows if they're inside it.
+pub fn Span.after_insert(self, at: Size, count: Size) -> Span {
+  if at <= @start { return Span(@start + count, @end + count) }
+  if at < @end { Span(@start, @end + count) } else { self }
+}
+
 // A rectangle of one or more positions.
 pub data Area { rows: Span, columns: Span }
 
@@ -41,6 +58,15 @@ pub fn Area.at(position: Position) -> Area {
 
 pub fn Area.top_left(self) -> Position { Position(@rows.start, @columns.start) }
 
+// Its rows or its columns.
+pub fn Area.lines(self, axis: Axis) -> Span {
+  if axis is :rows { @rows } else { @columns }
+}
+
+pub fn Area.with_lines(self, axis: Axis, lines: Span) -> Area {
+  if axis is :rows { Area(lines, @columns) } else { Area(@rows, lines) }
+}
+
 pub fn Area.has(self, position: Position) -> Bool {
   @rows.has(position.row) and @columns.has(position.column)
 }
@@ -54,4 +80,8 @@ pub fn Area.contains(self, other: Area) -> Bool {
 // The smallest area that contains both.
 pub fn Area.hull(self, other: Area) -> Area {
   Area(@rows.hull(other.rows), @columns.hull(other.columns))
+}
+
+pub fn Area.after_insert(self, axis: Axis, at: Size, count: Size) -> Area {
+  @with_lines(axis, @lines(axis).after_insert(at, count))
 }

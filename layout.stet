@@ -1,6 +1,8 @@
 // The shape of a grid: which rectangle covers each position. It knows nothing of contents.
 
-import ./geometry { Area, Position, Span }
+part proofs/layout
+
+import ./geometry { Area, Axis, Position, Span }
 import ./matrix { fill, fill_by }
 
 // Each position records the whole extent of its cell, so a lookup never has to search. The two
@@ -41,6 +43,10 @@ fn single_spans(count: Size) -> List<Span> { List.filled_by(count, line => Span.
 pub fn Layout.row_count(self) -> Size { @column_spans.size }
 
 pub fn Layout.column_count(self) -> Size { @row_spans.size }
+
+pub fn Layout.line_count(self, axis: Axis) -> Size {
+  if axis is :rows { @row_count() } else { @column_count() }
+}
 
 pub fn Layout.has(self, position: Position) -> Bool {
   0 <= position.row < @row_count() and 0 <= position.column < @column_count()
@@ -196,6 +202,110 @@ pub fn Layout.separate(edit self, area: Area) {
   fill_by(edit @row_spans, area.columns, area.rows, (_, row) => Span.at(row))
 }
 
+// Inserts lines before line `at`. A cell that they pass through grows to cover them.
+pub fn Layout.insert(edit self, axis: Axis, at: Size, count: Size) {
+  require at <= @line_count(axis)
+  claim @is_resized(old self, axis, count)
+  claim every p: Position {
+    if @has(p) {
+      @area_at(p) == (old self).area_after_insert(axis, at, count, p)
+    }
+  }
+
+  if axis is :rows { @transpose() }
+  @insert_columns(at, count)
+  if axis is :rows { @transpose() }
+}
+
+fn Layout.transpose(edit self) {
+  claim @column_spans == old @row_spans and @row_spans == old @column_spans
+
+  proof tiling_is_symmetric(self)
+  swap(edit @column_spans, edit @row_spans)
+}
+
+fn Layout.insert_columns(edit self, at: Size, count: Size) {
+  require at <= @column_count()
+  claim @is_resized(old self, :columns, count)
+  claim every p: Position {
+    if @has(p) {
+      @area_at(p) == (old self).area_after_insert(:columns, at, count, p)
+    }
+  }
+
+  spec before = self
+  proof rows_are_partitions(self)
+
+  new_column = List.filled_by(@row_count(), row => {
+    if is_crossed(@column_spans[row], at) { @row_spans[at][row] } else { Span.at(row) }
+  })
+
+  @row_spans.replace_range(at, at, List.filled(count, new_column))
+  for edit row in @column_spans { insert_spans(edit row, at, count) }
+
+  proof insertion_tiles(before, at, count)
+  prove every p: Position {
+    if 0 <= p.row < @column_spans.size and 0 <= p.column < @row_spans.size {
+      Area(@row_spans[p.column][p.row], @column_spans[p.row][p.column])
+        == before.area_after_insert(:columns, at, count, p)
+    }
+  }
+}
+
+// Whether one cell is on both sides of the edge before position `at` of a line.
+fn is_crossed(line: [Span], at: Size) -> Bool { at < line.size and line[at].start < at }
+
+fn insert_spans(edit line: List<Span>, at: Size, count: Size) {
+  require at <= line.size
+  proved require is_partition(line)
+  claim line.size == old line.size + count
+  claim every i in 0..line.size {
+    line[i]
+      == if i < at {
+        (old line)[i].after_insert(at, count)
+      } else if i >= at + count {
+        (old line)[i - count].after_insert(at, count)
+      } else if is_crossed(old line, at) {
+        (old line)[at].after_insert(at, count)
+      } else {
+        Span.at(i)
+      }
+  }
+
+  // Cells that end before the new lines are left alone, so adding lines at the end is cheap.
+  first = if at < line.size { line[at].start } else { at }
+  crossing = if is_crossed(line, at) { some(line[at].after_insert(at, count)) } else { none }
+  for edit span in line[first..] { span = span.after_insert(at, count) }
+  line.replace_range(at, at, List.filled_by(count, i => crossing else Span.at(at + i)))
+}
+
+// The area that covers a position once lines have been inserted.
+pub spec fn Layout.area_after_insert(self, axis: Axis, at: Size, count: Size, p: Position) -> Area {
+  line = p.line(axis)
+  source = p.with_line(axis, if line < at { line } else { max(line - count, at) })
+  is_new = at <= line < at + count
+  if @has(source) and (not is_new or @area_at(source).lines(axis).start < at) {
+    @area_at(source).after_insert(axis, at, count)
+  } else {
+    Area.at(p)
+  }
+}
+
+// Whether the spans of one line cover each of its positions once.
+spec fn is_partition(line: [Span]) -> Bool {
+  every i in 0..line.size {
+    line[i].has(i) and line[i].end <= line.size and every j in 0..line.size {
+      if line[i].has(j) { line[j] == line[i] }
+    }
+  }
+}
+
+// Whether this has `change` more lines than the other along one axis, and as many along the other.
+pub spec fn Layout.is_resized(self, other: Layout, axis: Axis, change: Int) -> Bool {
+  @row_count() == other.row_count() + (if axis is :rows { change } else { 0 })
+    and @column_count() == other.column_count() + (if axis is :columns { change } else { 0 })
+}
+
 pub spec fn Layout.is_same_size(self, other: Layout) -> Bool {
   @row_count() == other.row_count() and @column_count() == other.column_count()
 }
@@ -204,21 +314,5 @@ pub spec fn Layout.is_same_size(self, other: Layout) -> Bool {
 pub spec fn Layout.cuts_no_cell(self, area: Area) -> Bool {
   every p: Position {
     if @has(p) and area.has(p) { area.contains(@area_at(p)) }
-  }
-}
-
-// Any position of a cell finds that same cell.
-pub proof fn shares_cell(layout: Layout, p: Position, q: Position) {
-  require layout.has(p) and layout.area_at(p).has(q)
-  claim layout.has(q) and layout.area_at(q) == layout.area_at(p)
-}
-
-// If an area cuts no cell, a cell that has a position outside it has its content outside it too.
-pub proof fn outside_stays_outside(layout: Layout, area: Area) {
-  require layout.cuts_no_cell(area)
-  claim every p: Position {
-    if layout.has(p) and not area.has(p) { not area.has(layout.area_at(p).top_left()) }
-  } by {
-    shares_cell(layout, p, layout.area_at(p).top_left())
   }
 }

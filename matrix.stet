@@ -1,6 +1,6 @@
 // Edits to a list of lists, which both a grid's layout and its contents are kept in.
 
-import ./geometry { Span }
+import ./geometry { Axis, Span }
 
 // Sets the items at `inner` in each of the lists at `outer`.
 pub fn fill<T: Owned + Copy>(edit lists: List<List<T>>, outer: Span, inner: Span, item: T) {
@@ -37,5 +37,41 @@ pub fn fill_by<T: Owned>(
 
   for i in outer.start..outer.end {
     for j in inner.start..inner.end { lists[i][j] = item_at(i, j) }
+  }
+}
+
+// Inserts lines of one item before line `at`. The lists are rows, which each have `width` items.
+pub fn insert<T: Owned + Copy>(
+  edit rows: List<List<T>>,
+  axis: Axis,
+  at: Size,
+  count: Size,
+  width: Size,
+  item: T,
+) {
+  proved require every row in rows { row.size == width }
+  proved require at <= if axis is :rows { rows.size } else { width }
+  spec down = if axis is :rows { count } else { 0 }
+  spec across = count - down
+  claim rows.size == old rows.size + down and every row in rows { row.size == width + across }
+  claim every i in 0..rows.size {
+    every j in 0..width + across {
+      spec line = if axis is :rows { i } else { j }
+      identical(
+        rows[i][j],
+        if line < at {
+          (old rows)[i][j]
+        } else if line < at + count {
+          item
+        } else {
+          (old rows)[i - down][j - across]
+        },
+      )
+    }
+  }
+
+  match axis {
+    :rows => rows.replace_range(at, at, List.filled(count, List.filled(width, item)))
+    :columns => for edit row in rows { row.replace_range(at, at, List.filled(count, item)) }
   }
 }

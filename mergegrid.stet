@@ -7,6 +7,7 @@ import ./geometry
 import ./layout { Layout }
 import ./matrix
 
+pub type Axis = geometry.Axis
 pub type Position = geometry.Position
 pub type Span = geometry.Span
 pub type Area = geometry.Area
@@ -51,6 +52,9 @@ pub fn Grid.new(row_count: Size, column_count: Size, take blank: T) -> Grid<T> {
 pub fn Grid.row_count(self) -> Size { @layout.row_count() }
 
 pub fn Grid.column_count(self) -> Size { @layout.column_count() }
+
+// The number of rows or of columns.
+pub fn Grid.line_count(self, axis: Axis) -> Size { @layout.line_count(axis) }
 
 pub fn Grid.has(self, position: Position) -> Bool { @layout.has(position) }
 
@@ -185,6 +189,40 @@ pub fn Grid.split(edit self, position: Position) -> ignorable Area fails OutOfBo
   area = @layout.area_at(position)
   @layout.separate(area)
   area
+}
+
+// Inserts blank rows or columns before line `at`, which may be one past the last. A cell that they
+// pass through grows to cover them.
+pub fn Grid.insert(edit self, axis: Axis, at: Int, count: Size = 1) fails OutOfBounds {
+  claim fails == not (0 <= at <= (old self).line_count(axis))
+  claim if fails { identical(self, old self) }
+  claim identical(@blank, old @blank)
+  claim if succeeds { @layout.is_resized(old @layout, axis, count) }
+
+  // Each cell keeps its content, and still covers the positions that it did, wherever they've
+  // moved.
+  claim if succeeds {
+    every p: Position {
+      if (old self).has(p) {
+        spec moved = if p.line(axis) < at { p } else { p.with_line(axis, p.line(axis) + count) }
+        @area(moved) == (old self).area(p).after_insert(axis, at, count)
+          and identical(@content(moved), (old self).content(p))
+      }
+    }
+  }
+
+  // A new position is a blank cell, unless it's part of one from before the new lines.
+  claim if succeeds {
+    every p: Position {
+      if @has(p) and at <= p.line(axis) < at + count {
+        @is_fresh(p) or (@area(p).lines(axis).start < at and @area(p).lines(axis).end > at + count)
+      }
+    }
+  }
+
+  if not 0 <= at <= @line_count(axis) { fail OutOfBounds {} }
+  matrix.insert(edit @contents, axis, at, count, @column_count(), @blank)
+  @layout.insert(axis, at, count)
 }
 
 // The contents of the cells that begin in an area, in reading order.

@@ -14,11 +14,12 @@ fn rect_of(area: Area) -> Rect {
   Rect { top: rows.start, left: columns.start, bottom: rows.end, right: columns.end }
 }
 
-type Edit = set | merge | split
+type Edit = set | merge | split | insert_rows | insert_columns
 
 fn edit_both(edit grid: Grid<Text>, edit model: Model, edit rng: random.Rng) {
   at = any_position(edit rng, model)
   Position { row, column } = at
+  count = rng.below(3)
   var is_accepted = true
   {
     match Edit.all[rng.below(Edit.all.size)] {
@@ -36,6 +37,16 @@ fn edit_both(edit grid: Grid<Text>, edit model: Model, edit rng: random.Rng) {
       :split => {
         is_accepted = model.split(row, column)
         grid.split(at)
+      }
+      :insert_rows => {
+        is_accepted = model.insert_rows(row, count)
+        grid.insert(:rows, row, count)
+      }
+      :insert_columns => {
+        model.transpose()
+        is_accepted = model.insert_rows(column, count)
+        model.transpose()
+        grid.insert(:columns, column, count)
       }
     }
   } catch _ {

@@ -62,6 +62,16 @@ pub fn Model.select(self, a: Rect, b: Rect) -> Rect? {
   uncut.min_by(rect => (rect.bottom - rect.top) * (rect.right - rect.left))
 }
 
+pub fn Model.transpose(edit self) {
+  swap(edit @height, edit @width)
+  for edit tile in @tiles {
+    Rect { top, left, bottom, right } = tile.rect
+    tile.rect = Rect { top: left, left: top, bottom: right, right: bottom }
+  }
+
+  @tidy()
+}
+
 // Each edit returns false if it's refused.
 
 pub fn Model.set(edit self, row: Int, column: Int, text: Str) -> Bool {
@@ -82,6 +92,20 @@ pub fn Model.merge(edit self, a: Rect, b: Rect) -> Bool {
 pub fn Model.split(edit self, row: Int, column: Int) -> Bool {
   edit tile = @tiles.first_where(each => each.rect.contains(single(row, column))) else return false
   tile.rect = single(tile.rect.top, tile.rect.left)
+  @tidy()
+  true
+}
+
+pub fn Model.insert_rows(edit self, at: Int, count: Int) -> Bool {
+  if at < 0 or at > @height { return false }
+  for _ in 0..count {
+    @height += 1
+    for edit tile in @tiles {
+      if tile.rect.top >= at { tile.rect.top += 1 }
+      if tile.rect.bottom - 1 >= at { tile.rect.bottom += 1 }
+    }
+  }
+
   @tidy()
   true
 }

@@ -1,0 +1,83 @@
+// Lemmas about layouts.
+
+part of layout
+
+// The cell that covers a position has that position, and is inside the layout.
+pub proof fn is_covered(layout: Layout, p: Position) {
+  require layout.has(p)
+  claim layout.area_at(p).has(p) and layout.contains(layout.area_at(p))
+}
+
+// Any position of a cell finds that same cell.
+pub proof fn shares_cell(layout: Layout, p: Position, q: Position) {
+  require layout.has(p) and layout.area_at(p).has(q)
+  claim layout.has(q) and layout.area_at(q) == layout.area_at(p)
+}
+
+// If an area cuts no cell, a cell that has a position outside it has its content outside it too.
+pub proof fn outside_stays_outside(layout: Layout, area: Area) {
+  require layout.cuts_no_cell(area)
+  claim every p: Position {
+    if layout.has(p) and not area.has(p) { not area.has(layout.area_at(p).top_left()) }
+  } by {
+    shares_cell(layout, p, layout.area_at(p).top_left())
+  }
+}
+
+// A layout's claims, with the row and the column of each position swapped.
+proof fn tiling_is_symmetric(layout: Layout) {
+  claim every p: Position {
+    spec flipped = Position(p.column, p.row)
+    if layout.has(flipped) {
+      layout.area_at(flipped).has(flipped) and layout.contains(layout.area_at(flipped))
+    }
+  }
+}
+
+proof fn rows_are_partitions(layout: Layout) {
+  claim every row in 0..layout.row_count() { is_partition(layout.column_spans[row]) } by {
+    prove every i in 0..layout.column_count() {
+      layout.column_spans[row][i].has(i)
+        and layout.column_spans[row][i].end <= layout.column_count()
+    } by {
+      is_covered(layout, Position(row, i))
+    }
+
+    prove every i in 0..layout.column_count() {
+      every j in 0..layout.column_count() {
+        if layout.column_spans[row][i].has(j) {
+          layout.column_spans[row][j] == layout.column_spans[row][i]
+        }
+      }
+    } by {
+      is_covered(layout, Position(row, i))
+      if layout.column_spans[row][i].has(j) {
+        shares_cell(layout, Position(row, i), Position(row, j))
+      }
+    }
+  }
+}
+
+proof fn insertion_tiles(layout: Layout, at: Size, count: Size) {
+  require at <= layout.column_count() and layout.column_count() + count <= 1 << 48
+
+  spec height = layout.row_count()
+  spec width = layout.column_count() + count
+  claim every p: Position {
+    if 0 <= p.row < height and 0 <= p.column < width {
+      spec area = layout.area_after_insert(:columns, at, count, p)
+      area.has(p) and area.rows.end <= height and area.columns.end <= width
+    }
+  }
+
+  claim every p: Position {
+    every q: Position {
+      if 0 <= p.row < height
+          and 0 <= p.column < width
+          and layout.area_after_insert(:columns, at, count, p).has(q) {
+        layout.area_after_insert(:columns, at, count, q)
+          == layout.area_after_insert(:columns, at, count, p)
+      }
+    }
+  }
+}
