@@ -44,6 +44,16 @@ pub fn Span.after_insert(self, at: Size, count: Size) -> Span {
   if at < @end { Span(@start, @end + count) } else { self }
 }
 
+// What's left of a span when some lines are deleted.
+pub fn Span.after_delete(self, deleted: Span) -> Span {
+  require not deleted.contains(self)
+
+  Span(@start - deleted.count_before(@start), @end - deleted.count_before(@end))
+}
+
+// How many of its lines come before this one.
+fn Span.count_before(self, line: Size) -> Size { line.clamp(@start, @end) - @start }
+
 // A rectangle of one or more positions.
 pub data Area { rows: Span, columns: Span }
 
@@ -84,4 +94,23 @@ pub fn Area.hull(self, other: Area) -> Area {
 
 pub fn Area.after_insert(self, axis: Axis, at: Size, count: Size) -> Area {
   @with_lines(axis, @lines(axis).after_insert(at, count))
+}
+
+pub fn Area.after_delete(self, axis: Axis, deleted: Span) -> Area {
+  @with_lines(axis, @lines(axis).after_delete(deleted))
+}
+
+// The first position, in reading order, that's left of an area once a hole has taken its top left.
+pub fn Area.first_beyond(self, hole: Area) -> Position {
+  if @columns.end > hole.columns.end {
+    Position(@rows.start, hole.columns.end)
+  } else {
+    Position(hole.rows.end, @columns.start)
+  }
+}
+
+// Where a position moves to when lines are inserted at `at`, or was before those lines were
+// deleted.
+pub spec fn skip_lines(p: Position, axis: Axis, at: Int, count: Int) -> Position {
+  if p.line(axis) < at { p } else { p.with_line(axis, p.line(axis) + count) }
 }

@@ -75,3 +75,27 @@ pub fn insert<T: Owned + Copy>(
     :columns => for edit row in rows { row.replace_range(at, at, List.filled(count, item)) }
   }
 }
+
+// Deletes lines. The lists are rows.
+pub fn delete<T: Owned>(edit rows: List<List<T>>, axis: Axis, lines: Span) {
+  proved require if axis is :rows {
+    lines.end <= rows.size
+  } else {
+    every row in rows { lines.end <= row.size }
+  }
+
+  spec down = if axis is :rows { lines.size() } else { 0 }
+  spec across = lines.size() - down
+  claim rows.size == old rows.size - down
+  claim every i in 0..rows.size {
+    spec source = (old rows)[if i < lines.start { i } else { i + down }]
+    rows[i].size == source.size - across and every j in 0..rows[i].size {
+      identical(rows[i][j], source[if j < lines.start { j } else { j + across }])
+    }
+  }
+
+  match axis {
+    :rows => rows.remove_range(lines.start, lines.end)
+    :columns => for edit row in rows { row.remove_range(lines.start, lines.end) }
+  }
+}

@@ -14,7 +14,7 @@ fn rect_of(area: Area) -> Rect {
   Rect { top: rows.start, left: columns.start, bottom: rows.end, right: columns.end }
 }
 
-type Edit = set | merge | split | insert_rows | insert_columns
+type Edit = set | merge | split | insert_rows | insert_columns | delete_rows | delete_columns
 
 fn edit_both(edit grid: Grid<Text>, edit model: Model, edit rng: random.Rng) {
   at = any_position(edit rng, model)
@@ -47,6 +47,16 @@ fn edit_both(edit grid: Grid<Text>, edit model: Model, edit rng: random.Rng) {
         is_accepted = model.insert_rows(column, count)
         model.transpose()
         grid.insert(:columns, column, count)
+      }
+      :delete_rows => {
+        is_accepted = model.delete_rows(row, count)
+        grid.delete(:rows, row, count)
+      }
+      :delete_columns => {
+        model.transpose()
+        is_accepted = model.delete_rows(column, count)
+        model.transpose()
+        grid.delete(:columns, column, count)
       }
     }
   } catch _ {

@@ -109,3 +109,19 @@ pub fn Model.insert_rows(edit self, at: Int, count: Int) -> Bool {
   @tidy()
   true
 }
+
+pub fn Model.delete_rows(edit self, at: Int, count: Int) -> Bool {
+  if at < 0 or at + count > @height { return false }
+  for _ in 0..count {
+    @height -= 1
+    for edit tile in @tiles {
+      if tile.rect.top > at { tile.rect.top -= 1 }
+      if tile.rect.bottom > at { tile.rect.bottom -= 1 }
+    }
+
+    @tiles.retain(tile => tile.rect.top < tile.rect.bottom)
+  }
+
+  @tidy()
+  true
+}
