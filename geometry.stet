@@ -35,6 +35,8 @@ pub fn Span.has(self, line: Int) -> Bool { @start <= line < @end }
 
 pub fn Span.contains(self, other: Span) -> Bool { @start <= other.start and other.end <= @end }
 
+pub fn Span.overlaps(self, other: Span) -> Bool { @start < other.end and other.start < @end }
+
 // The smallest span that contains both.
 pub fn Span.hull(self, other: Span) -> Span { Span(min(@start, other.start), max(@end, other.end)) }
 
@@ -49,6 +51,15 @@ pub fn Span.after_delete(self, deleted: Span) -> Span {
   require not deleted.contains(self)
 
   Span(@start - deleted.count_before(@start), @end - deleted.count_before(@end))
+}
+
+// Cuts a span at both ends of another, and returns the piece that has this line.
+fn Span.piece_at(self, line: Int, cut: Span) -> Span {
+  require @has(line)
+
+  if line < cut.start { return Span(@start, min(@end, cut.start)) }
+  if line >= cut.end { return Span(max(@start, cut.end), @end) }
+  Span(max(@start, cut.start), min(@end, cut.end))
 }
 
 // How many of its lines come before this one.
@@ -87,6 +98,10 @@ pub fn Area.contains(self, other: Area) -> Bool {
   @rows.contains(other.rows) and @columns.contains(other.columns)
 }
 
+pub fn Area.overlaps(self, other: Area) -> Bool {
+  @rows.overlaps(other.rows) and @columns.overlaps(other.columns)
+}
+
 // The smallest area that contains both.
 pub fn Area.hull(self, other: Area) -> Area {
   Area(@rows.hull(other.rows), @columns.hull(other.columns))
@@ -98,6 +113,25 @@ pub fn Area.after_insert(self, axis: Axis, at: Size, count: Size) -> Area {
 
 pub fn Area.after_delete(self, axis: Axis, deleted: Span) -> Area {
   @with_lines(axis, @lines(axis).after_delete(deleted))
+}
+
+// The same area, further down and to the right.
+pub fn Area.moved(self, down: Size, across: Size) -> Area {
+  Area(
+    Span(@rows.start + down, @rows.end + down),
+    Span(@columns.start + across, @columns.end + across),
+  )
+}
+
+// A hole leaves up to four pieces of an area: the rows above it, the rows below it, and what's on
+// each side of it. This returns the piece that has a position.
+pub fn Area.piece_at(self, position: Position, hole: Area) -> Area {
+  require @has(position) and not hole.has(position)
+
+  if not @overlaps(hole) { return self }
+  rows = @rows.piece_at(position.row, hole.rows)
+  if not hole.rows.has(position.row) { return Area(rows, @columns) }
+  Area(rows, @columns.piece_at(position.column, hole.columns))
 }
 
 // The first position, in reading order, that's left of an area once a hole has taken its top left.

@@ -342,6 +342,63 @@ fn delete_spans(edit line: List<Span>, deleted: Span) {
   for edit span in line[first..] { span = span.after_delete(deleted) }
 }
 
+// Lays another layout over an area of the same size. Cells that reach outside it are trimmed.
+pub fn Layout.overlay(edit self, target: Area, source: Layout) {
+  require @contains(target)
+  require target.rows.size() == source.row_count()
+    and target.columns.size() == source.column_count()
+  claim @is_same_size(old self)
+  claim every p: Position {
+    if @has(p) {
+      @area_at(p) == overlaid(p, (old self).area_at(p), target, source)
+    }
+  }
+
+  spec before = self
+  proof overlay_tiles(self, target, source)
+
+  region = @expand(target)
+  proof outside_stays_outside(self, region)
+
+  Area { rows, columns } = region
+  for row in rows.start..rows.end {
+    invariant is_overlaid(
+      @column_spans,
+      @row_spans,
+      before,
+      target,
+      source,
+      region,
+      Position(row, columns.start),
+    )
+
+    for column in columns.start..columns.end {
+      invariant is_overlaid(
+        @column_spans,
+        @row_spans,
+        before,
+        target,
+        source,
+        region,
+        Position(row, column),
+      )
+
+      covered = Area(@row_spans[column][row], @column_spans[row][column])
+      area = overlaid(Position(row, column), covered, target, source)
+      @column_spans[row][column] = area.columns
+      @row_spans[column][row] = area.rows
+    }
+  }
+}
+
+// The area that covers a position once `source` is laid over `target`, given the one that did.
+pub fn overlaid(position: Position, covered: Area, target: Area, source: Layout) -> Area {
+  if not target.has(position) { return covered.piece_at(position, target) }
+  top = target.rows.start
+  left = target.columns.start
+  source.area_at(Position(position.row - top, position.column - left)).moved(top, left)
+}
+
 // The area that covers a position once lines have been inserted.
 pub spec fn Layout.area_after_insert(self, axis: Axis, at: Size, count: Size, p: Position) -> Area {
   line = p.line(axis)

@@ -14,13 +14,23 @@ pub proof fn shares_cell(layout: Layout, p: Position, q: Position) {
   claim layout.has(q) and layout.area_at(q) == layout.area_at(p)
 }
 
-// If an area cuts no cell, a cell that has a position outside it has its content outside it too.
+// If an area cuts no cell, a cell that has a position outside it is all outside it.
 pub proof fn outside_stays_outside(layout: Layout, area: Area) {
   require layout.cuts_no_cell(area)
   claim every p: Position {
-    if layout.has(p) and not area.has(p) { not area.has(layout.area_at(p).top_left()) }
+    if layout.has(p) and not area.has(p) { not layout.area_at(p).overlaps(area) }
   } by {
-    shares_cell(layout, p, layout.area_at(p).top_left())
+    spec cell = layout.area_at(p)
+    if cell.overlaps(area) {
+      shares_cell(
+        layout,
+        p,
+        Position(
+          max(cell.rows.start, area.rows.start),
+          max(cell.columns.start, area.columns.start),
+        ),
+      )
+    }
   }
 }
 
@@ -77,6 +87,54 @@ proof fn insertion_tiles(layout: Layout, at: Size, count: Size) {
           and layout.area_after_insert(:columns, at, count, p).has(q) {
         layout.area_after_insert(:columns, at, count, q)
           == layout.area_after_insert(:columns, at, count, p)
+      }
+    }
+  }
+}
+
+// Whether an overlay has been drawn on the positions of `region` that come before `next`.
+spec fn is_overlaid(
+  column_spans: [List<Span>],
+  row_spans: [List<Span>],
+  before: Layout,
+  target: Area,
+  source: Layout,
+  region: Area,
+  next: Position,
+) -> Bool {
+  column_spans.size == before.row_count()
+    and row_spans.size == before.column_count()
+    and (every row in column_spans { row.size == row_spans.size })
+    and (every column in row_spans { column.size == column_spans.size })
+    and every p: Position {
+      if before.has(p) {
+        spec covered = before.area_at(p)
+        Area(row_spans[p.column][p.row], column_spans[p.row][p.column])
+          == if region.has(p) and p.is_before(next) {
+            overlaid(p, covered, target, source)
+          } else {
+            covered
+          }
+      }
+    }
+}
+
+proof fn overlay_tiles(layout: Layout, target: Area, source: Layout) {
+  require layout.contains(target)
+  require target.rows.size() == source.row_count()
+    and target.columns.size() == source.column_count()
+  claim every p: Position {
+    if layout.has(p) {
+      spec area = overlaid(p, layout.area_at(p), target, source)
+      area.has(p) and layout.contains(area)
+    }
+  }
+
+  claim every p: Position {
+    every q: Position {
+      if layout.has(p) and layout.has(q) and overlaid(p, layout.area_at(p), target, source).has(q) {
+        overlaid(q, layout.area_at(q), target, source)
+          == overlaid(p, layout.area_at(p), target, source)
       }
     }
   }

@@ -14,15 +14,23 @@ fn rect_of(area: Area) -> Rect {
   Rect { top: rows.start, left: columns.start, bottom: rows.end, right: columns.end }
 }
 
-type Edit = set | merge | split | insert_rows | insert_columns | delete_rows | delete_columns
+type Edit =
+  | set
+  | merge
+  | split
+  | insert_rows
+  | insert_columns
+  | delete_rows
+  | delete_columns
+  | paste
 
-fn edit_both(edit grid: Grid<Text>, edit model: Model, edit rng: random.Rng) {
+fn edit_both(edit grid: Grid<Text>, edit model: Model, edit rng: random.Rng, kind: Edit) {
   at = any_position(edit rng, model)
   Position { row, column } = at
   count = rng.below(3)
   var is_accepted = true
   {
-    match Edit.all[rng.below(Edit.all.size)] {
+    match kind {
       :set => {
         text = "{rng.below(1000)}"
         is_accepted = model.set(row, column, text)
@@ -58,6 +66,12 @@ fn edit_both(edit grid: Grid<Text>, edit model: Model, edit rng: random.Rng) {
         model.transpose()
         grid.delete(:columns, column, count)
       }
+      :paste => {
+        var (source, source_model) = numbered(rng.below(4), rng.below(4), "p")
+        for _ in 0..3 { edit_both(edit source, edit source_model, edit rng, :merge) }
+        is_accepted = model.paste(row, column, source_model)
+        grid.paste(at, source)
+      }
     }
   } catch _ {
     expect not is_accepted
@@ -80,12 +94,12 @@ fn expect_same(grid: Grid<Text>, model: Model) {
 }
 
 // A grid whose cells all have different contents.
-fn numbered(height: Size, width: Size) -> (Grid<Text>, Model) {
+fn numbered(height: Size, width: Size, prefix: Str) -> (Grid<Text>, Model) {
   var grid = Grid<Text>.new(height, width, "."), model = Model(height, width)
   for row in 0..height {
     for column in 0..width {
-      grid.set(Position(row, column), "r{row}c{column}")
-      _ = model.set(row, column, "r{row}c{column}")
+      grid.set(Position(row, column), "{prefix}{row},{column}")
+      _ = model.set(row, column, "{prefix}{row},{column}")
     }
   }
 
@@ -94,9 +108,11 @@ fn numbered(height: Size, width: Size) -> (Grid<Text>, Model) {
 
 test "a grid agrees with a plain list of rectangles" (seed: u64) {
   var rng = random.new(seed)
-  var (grid, model) = numbered(rng.below(7), rng.below(7))
-  for _ in 0..40 {
-    edit_both(edit grid, edit model, edit rng)
+  var (grid, model) = numbered(rng.below(7), rng.below(7), "g")
+  for _ in 0..60 {
+    // Most other edits undo merges, so half of the edits are merges.
+    kind = if rng.below(2) == 0 { Edit.merge } else { Edit.all[rng.below(Edit.all.size)] }
+    edit_both(edit grid, edit model, edit rng, kind)
     expect_same(grid, model)
 
     from = any_position(edit rng, model)

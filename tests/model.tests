@@ -125,3 +125,37 @@ pub fn Model.delete_rows(edit self, at: Int, count: Int) -> Bool {
   @tidy()
   true
 }
+
+pub fn Model.paste(edit self, row: Int, column: Int, source: Model) -> Bool {
+  if row < 0 or row > @height or column < 0 or column > @width { return false }
+  if source.tiles.is_empty() { return true }
+  hole = Rect { top: row, left: column, bottom: row + source.height, right: column + source.width }
+  @tiles = @tiles.flat_map(tile => trimmed(tile, hole))
+  for tile in source.tiles {
+    Rect { top, left, bottom, right } = tile.rect
+    rect = Rect { top: top + row, left: left + column, bottom: bottom + row, right: right + column }
+    @tiles.push(Tile { rect, text: tile.text })
+  }
+
+  @height = max(@height, hole.bottom)
+  @width = max(@width, hole.right)
+  @tidy()
+  true
+}
+
+fn trimmed(tile: Tile, hole: Rect) -> List<Tile> {
+  rect = tile.rect
+  if not rect.overlaps(hole) { return [tile] }
+  beside = Rect { ..rect, top: max(rect.top, hole.top), bottom: min(rect.bottom, hole.bottom) }
+  pieces = [
+    Rect { ..rect, bottom: hole.top },
+    Rect { ..beside, right: hole.left },
+    Rect { ..beside, left: hole.right },
+    Rect { ..rect, top: hole.bottom },
+  ].filter(piece => piece.top < piece.bottom and piece.left < piece.right)
+
+  List.filled_by(pieces.size, i => Tile {
+    rect: pieces[i],
+    text: if i == 0 { tile.text } else { "." },
+  })
+}

@@ -1,0 +1,52 @@
+import mergegrid { Grid, OutOfBounds, Position }
+import ./pictures { area, grid_of, picture_of }
+
+fn pasted(picture: Str, row: Int, column: Int, source: Str) -> Text {
+  var grid = grid_of(picture)
+  grid.paste(Position(row, column), grid_of(source))
+  picture_of(grid)
+}
+
+test "a paste replaces the cells that it covers" {
+  expect pasted("a b c / d e f", 0, 1, "x < / y z") == "a x < / d y z"
+  expect pasted("a < / ^ ^", 0, 0, "w x / y z") == "w x / y z"
+}
+
+test "a grid grows to fit a paste" {
+  expect pasted("a b / c d", 1, 1, "x < / ^ ^") == "a b . / c x < / . ^ ^"
+  expect pasted("a <", 1, 0, "x") == "a < / x ."
+  expect pasted("a / ^", 0, 1, "x") == "a x / ^ ."
+}
+
+test "a cell that's partly covered is trimmed, and keeps its content" {
+  expect pasted("a < <", 0, 2, "x") == "a < x"
+  expect pasted("a < <", 0, 0, "x") == "x a <"
+  expect pasted("a < / ^ ^ / ^ ^", 0, 0, "x y") == "x y / a < / ^ ^"
+  expect pasted("a < / ^ ^", 0, 0, "x") == "x a / . <"
+  expect pasted("a < < / ^ ^ ^ / ^ ^ ^", 1, 1, "x") == "a < < / . x . / . < <"
+}
+
+test "a paste can't start beyond the edge" {
+  (row, column) = each((-1, 0), (0, -1), (2, 0), (0, 3), (Int.max_value(), 0))
+  expect pasted("a b", row, column, "x") fails OutOfBounds {}
+}
+
+test "pasting an empty table changes nothing" {
+  var grid = grid_of("a <")
+  grid.paste(Position(1, 1), Grid<Text>.new(3, 0, "."))
+  expect picture_of(grid) == "a <"
+}
+
+test "a grid can be pasted into itself" {
+  var grid = grid_of("a < b")
+  grid.paste(Position(0, 1), grid)
+  expect picture_of(grid) == "a a < b"
+}
+
+test "a pasted cell splits into this grid's blanks" {
+  var source = Grid<Text>.new(1, 3, "other"), grid = grid_of("a")
+  source.merge(area(0, 0, 1, 2), _ => "x")
+  grid.paste(Position(0, 0), source)
+  grid.split(Position(0, 0))
+  expect picture_of(grid) == "x . other"
+}
