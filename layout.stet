@@ -25,6 +25,8 @@ pub type Layout {
     }
   }
 
+Layout is Equal
+
 // Makes a layout in which nothing is merged.
 pub fn Layout.new(row_count: Size, column_count: Size) -> Layout {
   claim result.row_count() == row_count and result.column_count() == column_count
@@ -340,6 +342,32 @@ fn delete_spans(edit line: List<Span>, deleted: Span) {
   first = line[deleted.start].start
   line.remove_range(deleted.start, deleted.end)
   for edit span in line[first..] { span = span.after_delete(deleted) }
+}
+
+// Returns the layout of just one area.
+pub fn Layout.crop(self, area: Area) -> Layout {
+  require @contains(area)
+  proved require @cuts_no_cell(area)
+  claim result.row_count() == area.rows.size() and result.column_count() == area.columns.size()
+  claim every p: Position {
+    if result.has(p) {
+      result.area_at(p).moved(area.rows.start, area.columns.start)
+        == @area_at(Position(p.row + area.rows.start, p.column + area.columns.start))
+    }
+  }
+
+  proof crop_tiles(self, area)
+  Layout {
+    column_spans: crop_spans(@column_spans, area.rows, area.columns),
+    row_spans: crop_spans(@row_spans, area.columns, area.rows),
+  }
+}
+
+fn crop_spans(lines: [List<Span>], outer: Span, inner: Span) -> List<List<Span>> {
+  List.filled_by(outer.size(), i => List.filled_by(inner.size(), j => {
+    span = lines[outer.start + i][inner.start + j]
+    Span(span.start - inner.start, span.end - inner.start)
+  }))
 }
 
 // Lays another layout over an area of the same size. Cells that reach outside it are trimmed.

@@ -29,6 +29,8 @@ pub type Grid<T: Owned + Copy> {
     if @layout.has(p) and not @layout.is_anchor(p) { identical(@contents[p.row][p.column], @blank) }
   }
 
+Grid is Equal
+
 // A view of one cell, which borrows its content from the grid.
 pub data Cell<T: Owned> { area: Area, content: read T }
 

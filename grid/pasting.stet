@@ -2,6 +2,19 @@
 
 part of mergegrid
 
+// Expands the selection, and returns a copy of its cells as a table of their own.
+pub fn Grid.extract(self, selection: Area) -> Grid<T> fails OutOfBounds {
+  claim fails == not @contains(selection)
+  claim if succeeds { @shows(result, @expand(selection)) }
+
+  Area { rows, columns } = @expand(selection)
+  Grid {
+    layout: @layout.crop(Area(rows, columns)),
+    contents: @contents[rows.start..rows.end].map(row => copy row[columns.start..columns.end]),
+    blank: @blank,
+  }
+}
+
 // Copies another table's cells over this one's, with its top left at a position. That may be one
 // past the last row or column, and the grid grows as far as it has to.
 //

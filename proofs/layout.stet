@@ -139,3 +139,14 @@ proof fn overlay_tiles(layout: Layout, target: Area, source: Layout) {
     }
   }
 }
+
+// A layout's claims, for the positions of an area, counted from that area's top left.
+proof fn crop_tiles(layout: Layout, area: Area) {
+  require layout.contains(area) and layout.cuts_no_cell(area)
+  claim every p: Position {
+    if 0 <= p.row < area.rows.size() and 0 <= p.column < area.columns.size() {
+      spec source = Position(p.row + area.rows.start, p.column + area.columns.start)
+      layout.area_at(source).has(source) and area.contains(layout.area_at(source))
+    }
+  }
+}

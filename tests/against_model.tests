@@ -119,5 +119,10 @@ test "a grid agrees with a plain list of rectangles" (seed: u64) {
     to = any_position(edit rng, model)
     selected: Rect? = rect_of(grid.select(from, to)) catch _ { none }
     expect selected == model.select(single(from.row, from.column), single(to.row, to.column))
+
+    // Pasting a selection back where it came from changes nothing.
+    selection = grid.select(from, to) catch _ { continue }
+    grid.paste(selection.top_left(), grid.extract(selection))
+    expect_same(grid, model)
   }
 }

@@ -50,3 +50,19 @@ test "a pasted cell splits into this grid's blanks" {
   grid.split(Position(0, 0))
   expect picture_of(grid) == "x . other"
 }
+
+test "an extract has whole cells, and can be pasted somewhere else" {
+  var grid = grid_of("a b c / d e < / f ^ ^")
+  clipboard = grid.extract(area(0, 1, 2, 2))
+  expect picture_of(clipboard) == "b c / e < / ^ ^"
+  grid.paste(Position(0, 3), clipboard)
+  expect picture_of(grid) == "a b c b c / d e < e < / f ^ ^ ^ ^"
+  expect grid.extract(area(0, 0, 4, 1)) fails OutOfBounds {}
+}
+
+test "grids are equal if their cells and blanks are, whatever edits made them" {
+  var grid = grid_of("a b c / d e f")
+  grid.merge(area(0, 0, 2, 2), _ => "x")
+  grid.delete(:rows, 0)
+  expect grid == grid_of("x < f") and grid != grid_of("x . f")
+}
