@@ -3,7 +3,7 @@
 
 pub module
 
-part grid/merging, grid/lines, grid/pasting
+part grid/merging, grid/lines, grid/pasting, grid/moving
 
 import ./geometry { skip_lines }
 import ./layout { Layout }

@@ -2,7 +2,7 @@
 
 import mergegrid { Area, Grid, Position }
 import random
-import ./model { Rect, Model, single }
+import ./model { Rect, Model, Tile, single }
 
 // The numbers reach just outside the grid, so that some edits are refused.
 fn any_position(edit rng: random.Rng, model: Model) -> Position {
@@ -90,6 +90,14 @@ fn expect_same(grid: Grid<Text>, model: Model) {
       expect cell.map(found => rect_of(found.area)) == tile?.rect
       expect cell.map(found => found.content[..]) == tile.map(found => found.text[..])
     }
+  }
+
+  cells = grid.cells()
+  expect cells.map(cell => Tile { rect: rect_of(cell.area), text: cell.content }) == model.tiles
+  corners = cells.map(cell => cell.area.top_left())
+  for i, corner in corners {
+    expect grid.next_cell(corner) == corners.get(i + 1)
+    expect grid.previous_cell(corner) == corners.get(i - 1)
   }
 }
 
