@@ -3,11 +3,13 @@
 
 pub module
 
-part grid/merging, grid/lines, grid/pasting, grid/moving
+part grid/merging, grid/lines, grid/pasting, grid/moving, grid/rows
 
+import system
 import ./geometry { skip_lines }
 import ./layout { Layout }
 import ./matrix
+import ./placement
 
 pub type Axis = geometry.Axis
 pub type Position = geometry.Position

@@ -1,0 +1,78 @@
+// Building a grid from rows of spanning cells.
+
+part of mergegrid
+
+pub type SpanningCell<T: Owned> = placement.SpanningCell<T>
+pub type TooLarge = placement.TooLarge
+
+// Builds a grid from rows that may be uneven. Each cell goes in the first free column of its row.
+//
+// A few cells with huge spans can ask for any amount of memory, so pass `max_positions` if the
+// rows come from a document that you don't trust.
+pub fn Grid.from_rows(
+  rows: [List<SpanningCell<T>>],
+  take blank: T,
+  max_positions: Size = system.default_decode_limit,
+) -> Grid<T> fails TooLarge {
+  claim if succeeds {
+    result.row_count() == rows.size and result.row_count() * result.column_count() <= max_positions
+  }
+
+  // Every cell that was listed is there, in the area that it was given.
+  claim if succeeds {
+    every row, areas in placement.place(rows, max_positions).areas {
+      every i, area in areas { result.has_cell(area, rows[row][i].content) }
+    }
+  }
+
+  placed = placement.place(rows, max_positions)
+  var grid = Grid<T>.new(rows.size, placed.column_count, blank)
+  for row, areas in placed.areas {
+    invariant grid.row_count() == rows.size and grid.column_count() == placed.column_count
+    invariant every done in 0..row {
+      every i, area in placed.areas[done] { grid.has_cell(area, rows[done][i].content) }
+    }
+
+    invariant every later in row..rows.size {
+      every area in placed.areas[later] { grid.is_unmerged(area) }
+    }
+
+    grid.put_row(areas, rows[row])
+  }
+
+  grid
+}
+
+fn Grid.put_row(edit self, areas: [Area], cells: [SpanningCell<T>]) {
+  require areas.size == cells.size
+  proved require placement.is_in_order(areas) and every area in areas { @is_unmerged(area) }
+  claim @is_same_size(old self)
+  claim every i, area in areas { @has_cell(area, cells[i].content) }
+  claim every p: Position {
+    if @has(p) and every area in areas { not area.has(p) } { @has_same_cell(old self, p) }
+  }
+
+  spec before = self
+  for done, area in areas {
+    invariant @is_same_size(before)
+    invariant every i in 0..done { @has_cell(areas[i], cells[i].content) }
+    invariant every p: Position {
+      if @has(p) and every i in 0..done { not areas[i].has(p) } { @has_same_cell(before, p) }
+    }
+
+    @put(area, cells[done].content)
+  }
+}
+
+// Whether the grid has a cell with exactly this area and content.
+pub spec fn Grid.has_cell(self, area: Area, content: T) -> Bool {
+  @has(area.top_left())
+    and @area(area.top_left()) == area
+    and identical(@content(area.top_left()), content)
+}
+
+spec fn Grid.is_unmerged(self, area: Area) -> Bool {
+  @contains(area) and every p: Position {
+    if area.has(p) { @area(p).is_single() }
+  }
+}
