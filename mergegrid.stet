@@ -10,6 +10,7 @@ import ./geometry { skip_lines }
 import ./layout { Layout }
 import ./matrix
 import ./placement
+import ./repairs
 
 pub type Axis = geometry.Axis
 pub type Position = geometry.Position

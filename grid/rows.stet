@@ -3,9 +3,12 @@
 part of mergegrid
 
 pub type SpanningCell<T: Owned> = placement.SpanningCell<T>
+pub type Repair = repairs.Repair
+pub type Resize = repairs.Resize
 pub type TooLarge = placement.TooLarge
 
-// Builds a grid from rows that may be uneven. Each cell goes in the first free column of its row.
+// Builds a grid from rows that may be uneven, and lists the repairs that it made. Each cell goes in
+// the first free column of its row, and none is dropped.
 //
 // A few cells with huge spans can ask for any amount of memory, so pass `max_positions` if the
 // rows come from a document that you don't trust.
@@ -13,15 +16,16 @@ pub fn Grid.from_rows(
   rows: [List<SpanningCell<T>>],
   take blank: T,
   max_positions: Size = system.default_decode_limit,
-) -> Grid<T> fails TooLarge {
+) -> (Grid<T>, List<Repair>) fails TooLarge {
   claim if succeeds {
-    result.row_count() == rows.size and result.row_count() * result.column_count() <= max_positions
+    result.0.row_count() == rows.size
+      and result.0.row_count() * result.0.column_count() <= max_positions
   }
 
   // Every cell that was listed is there, in the area that it was given.
   claim if succeeds {
     every row, areas in placement.place(rows, max_positions).areas {
-      every i, area in areas { result.has_cell(area, rows[row][i].content) }
+      every i, area in areas { result.0.has_cell(area, rows[row][i].content) }
     }
   }
 
@@ -40,7 +44,7 @@ pub fn Grid.from_rows(
     grid.put_row(areas, rows[row])
   }
 
-  grid
+  (grid, repairs.list(rows, placed))
 }
 
 fn Grid.put_row(edit self, areas: [Area], cells: [SpanningCell<T>]) {

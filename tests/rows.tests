@@ -5,16 +5,53 @@ fn cell(content: Str, row_span: Int = 1, column_span: Int = 1) -> SpanningCell<T
   SpanningCell<Text> { content, row_span, column_span }
 }
 
-fn built(rows: [List<SpanningCell<Text>>]) -> Text { picture_of(Grid<Text>.from_rows(rows, ".")) }
+// The grid's picture, and then a line for each repair.
+fn built(rows: [List<SpanningCell<Text>>]) -> List<Text> {
+  (grid, repairs) = Grid<Text>.from_rows(rows, ".")
+  [picture_of(grid)] + repairs.map(repair => "{repair}")
+}
 
 test "each cell goes in the first free column of its row" {
   expect built([[cell("a", 1, 2), cell("b", 2)], [cell("c", 2), cell("d")], [cell("e", 1, 2)]])
-    == "a < b / c d ^ / ^ e <"
+    == ["a < b / c d ^ / ^ e <"]
+}
+
+test "gaps are filled with blank cells" {
+  expect built([[cell("a"), cell("b", 2), cell("c")], [], [cell("d")]]) == [
+    "a b c / . ^ . / d . .",
+    "row 1: added 1 blank cell at column 0",
+    "row 1: added 1 blank cell at column 2",
+    "row 2: added 2 blank cells at column 1",
+  ]
+}
+
+test "a cell is narrowed to avoid one from above, however wide it was" {
+  span = each(2, Int.max_value())
+  expect built([[cell("a"), cell("b", 2), cell("c")], [cell("d", 1, span), cell("e")]]) == [
+    "a b c / d ^ e",
+    "row 1, cell 0: changed its column span from {span} to 1, to avoid a cell from above",
+  ]
+}
+
+test "a cell ends at the last row" {
+  span = each(3, Int.max_value())
+  expect built([[cell("a", span)], []])
+    == ["a / ^", "row 0, cell 0: changed its row span from {span} to 2, to end at the last row"]
+}
+
+test "a span below 1 becomes 1" {
+  span = each(0, -1, Int.min_value())
+  expect built([[cell("a", span, span)]]) == [
+    "a",
+    "row 0, cell 0: changed its row span from {span} to 1, since a span can't be less",
+    "row 0, cell 0: changed its column span from {span} to 1, since a span can't be less",
+  ]
 }
 
 test "no rows, or only empty ones, make a grid without positions" {
-  expect Grid<Text>.from_rows([], ".") == Grid<Text>.new(0, 0, ".")
-  expect Grid<Text>.from_rows([[], []], ".") == Grid<Text>.new(2, 0, ".")
+  count = each(0, 2)
+  (grid, repairs) = Grid<Text>.from_rows(List.filled(count, List<SpanningCell<Text>>()), ".")
+  expect grid == Grid<Text>.new(count, 0, ".") and repairs.is_empty()
 }
 
 test "a grid that would be too large is refused before it's allocated" {
