@@ -1,4 +1,4 @@
-// Building a grid from rows of spanning cells.
+// Converting between a grid and rows of spanning cells.
 
 part of mergegrid
 
@@ -45,6 +45,18 @@ pub fn Grid.from_rows(
   }
 
   (grid, repairs.list(rows, placed))
+}
+
+// Lists the cells that begin in each row, as a document would store them. from_rows turns them back
+// into the same grid with no repairs, except that a grid with no rows forgets its columns.
+pub fn Grid.to_rows(self) -> List<List<SpanningCell<T>>> {
+  var rows = List.filled(@row_count(), List<SpanningCell<T>>())
+  for Cell { area, content } in @cells() {
+    cell = SpanningCell<T> { content, row_span: area.rows.size(), column_span: area.columns.size() }
+    rows[area.rows.start].push(cell)
+  }
+
+  rows
 }
 
 fn Grid.put_row(edit self, areas: [Area], cells: [SpanningCell<T>]) {

@@ -1,8 +1,8 @@
 // Makes the same edits to a grid and to the model, and compares them after each one.
 
-import mergegrid { Area, Grid, Position }
+import mergegrid { Area, Grid, Position, SpanningCell }
 import random
-import ./model { Rect, Model, Tile, single }
+import ./model { Rect, Listed, Model, Tile, from_rows, single }
 
 // The numbers reach just outside the grid, so that some edits are refused.
 fn any_position(edit rng: random.Rng, model: Model) -> Position {
@@ -123,6 +123,10 @@ test "a grid agrees with a plain list of rectangles" (seed: u64) {
     edit_both(edit grid, edit model, edit rng, kind)
     expect_same(grid, model)
 
+    if model.height > 0 {
+      expect Grid<Text>.from_rows(grid.to_rows(), ".") == (grid, [])
+    }
+
     from = any_position(edit rng, model)
     to = any_position(edit rng, model)
     selected: Rect? = rect_of(grid.select(from, to)) catch _ { none }
@@ -133,4 +137,51 @@ test "a grid agrees with a plain list of rectangles" (seed: u64) {
     grid.paste(selection.top_left(), grid.extract(selection))
     expect_same(grid, model)
   }
+}
+
+test "uneven rows are placed as the model places them, and every repair is listed" (seed: u64) {
+  var rng = random.new(seed)
+  listed = List.filled_by(rng.below(7), row => {
+    List.filled_by(rng.below(5), index => {
+      Listed { text: "{row},{index}", height: rng.below(6) - 1, width: rng.below(5) - 1 }
+    })
+  })
+
+  (model, places) = from_rows(listed)
+  var rows = listed.map(cells => {
+    cells.map(cell => SpanningCell<Text> {
+      content: cell.text,
+      row_span: cell.height,
+      column_span: cell.width,
+    })
+  })
+
+  positions = model.height * model.width
+  if positions > 0 {
+    expect Grid<Text>.from_rows(rows, ".", positions - 1) fails _
+  }
+
+  (grid, repairs) = Grid<Text>.from_rows(rows, ".", positions)
+  expect_same(grid, model)
+
+  // Making just the listed repairs by hand gives the model's spans and its blank cells.
+  var blanks = List<Rect>()
+  for repair in repairs {
+    match repair {
+      :invalid_span(resize) | :past_last_row(resize) | :overlap(resize) => {
+        edit cell = rows[resize.row][resize.index]
+        edit span = if resize.axis is :rows { cell.row_span } else { cell.column_span }
+        expect span == resize.from and span != resize.to
+        span = resize.to
+      }
+      :gap(area) => for column in area.columns.start..area.columns.end {
+        expect area.rows.size() == 1
+        blanks.push(single(area.rows.start, column))
+      }
+    }
+  }
+
+  expect blanks == model.tiles.filter(tile => tile.text == ".").map(tile => tile.rect)
+  expect rows.map(cells => cells.map(cell => (cell.row_span, cell.column_span)))
+    == places.map(rects => rects.map(rect => (rect.bottom - rect.top, rect.right - rect.left)))
 }

@@ -159,3 +159,32 @@ fn trimmed(tile: Tile, hole: Rect) -> List<Tile> {
     text: if i == 0 { tile.text } else { "." },
   })
 }
+
+// A cell of uneven rows.
+pub data Listed { text: Text, height: Int, width: Int }
+
+// Gives each cell as much as it asks for of what's free. Returns the table, and each cell's place.
+pub fn from_rows(rows: [List<Listed>]) -> (Model, List<List<Rect>>) {
+  var model = Model(rows.size, 0), places = List<List<Rect>>()
+  for top, cells in rows {
+    places.push([])
+    for cell in cells {
+      var left = 0
+      while model.tile_at(top, left) is not none { left += 1 }
+      var rect = single(top, left)
+      while rect.bottom < min(top + cell.height, rows.size) { rect.bottom += 1 }
+      while rect.right < left + cell.width {
+        wider = Rect { ..rect, right: rect.right + 1 }
+        if model.tiles.any(tile => tile.rect.overlaps(wider)) { break }
+        rect = wider
+      }
+
+      model.tiles.push(Tile { rect, text: cell.text })
+      model.width = max(model.width, rect.right)
+      places[top].push(rect)
+    }
+  }
+
+  model.tidy()
+  (model, places)
+}

@@ -1,5 +1,5 @@
 import mergegrid { Grid, SpanningCell, TooLarge }
-import ./pictures { picture_of }
+import ./pictures { grid_of, picture_of }
 
 fn cell(content: Str, row_span: Int = 1, column_span: Int = 1) -> SpanningCell<Text> {
   SpanningCell<Text> { content, row_span, column_span }
@@ -60,4 +60,8 @@ test "a grid that would be too large is refused before it's allocated" {
   expect Grid<Text>.from_rows(rows, ".", max_positions: 5) fails TooLarge { max_positions: 5 }
   expect Grid<Text>.from_rows([[cell("a", 1, 1 << 40)]], ".", 1000) fails TooLarge { .. }
   expect built([[cell("a"), cell("b", 1, Int.max_value())]]) fails TooLarge { .. }
+}
+
+test "a cell is listed only in the row where it begins" {
+  expect grid_of("a < b / ^ ^ ^").to_rows() == [[cell("a", 2, 2), cell("b", 2)], []]
 }
