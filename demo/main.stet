@@ -1,0 +1,47 @@
+// A program that uses the package. It reads a timetable from uneven rows, edits it, and draws it
+// after each step.
+
+import mergegrid { Grid, Position, SpanningCell }
+import ./drawing
+
+fn cell(content: Str, row_span: Int = 1, column_span: Int = 1) -> SpanningCell<Text> {
+  SpanningCell<Text> { content, row_span, column_span }
+}
+
+fn show(title: Str, grid: Grid<Text>) { Console.print("\n{title}\n{drawing.draw(grid)}") }
+
+fn main() {
+  rows: List<List<SpanningCell<Text>>> = [
+    [cell("Time"), cell("Hall"), cell("Studio"), cell("Garden")],
+    [cell("9:00"), cell("Keynote", row_span: 2, column_span: 2), cell("Yoga")],
+    [cell("10:00")],
+    [cell("11:00"), cell("Panel"), cell("Q&A"), cell("Picnic", row_span: 3)],
+  ]
+
+  var (grid, repairs) = Grid<Text>.from_rows(rows, blank: "", max_positions: 10_000)
+  for repair in repairs { Console.print("Repaired {repair}") }
+  show("The timetable, once it's repaired:", grid)
+
+  grid.insert(:rows, at: 2)
+  grid.set(Position(2, 0), "9:30")
+  show("The keynote grows over a new row:", grid)
+
+  grid.delete(:rows, at: 1)
+  show("It keeps its title when its first row is deleted:", grid)
+
+  grid.merge(grid.select(Position(3, 1), Position(3, 2)), titles => titles.join(", "))
+  show("Two sessions are merged:", grid)
+
+  // This drag ends inside the merged cell, so the selection takes in all of it.
+  last_hour = grid.extract(grid.select(Position(3, 0), Position(3, 1)))
+  grid.paste(Position(4, 0), last_hour)
+  grid.set(Position(4, 0), "12:00")
+  grid.split(Position(1, 1))
+  show("They're repeated at noon, and the keynote is split:", grid)
+
+  var cursor = Position(3, 0)
+  while grid.neighbor(cursor, :right) is some(next) {
+    Console.print("Right arrow: {grid.cell_at(next)?.content else panic("a neighbor is a cell")}")
+    cursor = next
+  }
+}

@@ -1,0 +1,26 @@
+import system { FakeLog, FakeStdout }
+
+test "the demo ends with the timetable that its steps describe" {
+  var stdout = FakeStdout.new()
+  code = with Console = edit stdout, Log = FakeLog.new() { main() }
+  expect code == 0
+  printed = stdout.out.utf8_lossy()
+  expect printed.starts_with("Repaired row 2: added 1 blank cell at column 3\n")
+  ending = """
+    +---------+---------+---------+---------+
+    | Time    | Hall    | Studio  | Garden  |
+    +---------+---------+---------+---------+
+    | 9:30    | Keynote |         |         |
+    +---------+---------+---------+---------+
+    | 10:00   |         |         |         |
+    +---------+---------+---------+---------+
+    | 11:00   | Panel, Q&A        | Picnic  |
+    +---------+-------------------+---------+
+    | 12:00   | Panel, Q&A        |         |
+    +---------+-------------------+---------+
+    Right arrow: Panel, Q&A
+    Right arrow: Picnic
+    """
+
+  expect printed.ends_with("{ending}\n")
+}
