@@ -104,6 +104,20 @@ pub fn Grid.set(edit self, position: Position, take content: T) fails OutOfBound
   @contents[anchor.row][anchor.column] = content
 }
 
+// Changes the content of the cell that covers a position in place, without copying it.
+pub fn Grid.update(edit self, position: Position, change: fn(edit T)) fails OutOfBounds {
+  claim fails == not (old self).has(position)
+  claim if fails { identical(self, old self) }
+  claim identical(@layout, old @layout) and identical(@blank, old @blank)
+  claim every p: Position {
+    if succeeds and @has(p) and not @area(position).has(p) { @has_same_cell(old self, p) }
+  }
+
+  if not @has(position) { fail OutOfBounds {} }
+  anchor = @layout.area_at(position).top_left()
+  change(edit @contents[anchor.row][anchor.column])
+}
+
 // The claims here and in grid/ are written in these terms.
 
 // The area of the cell that covers a position.

@@ -1,4 +1,5 @@
 import mergegrid { Area, Grid, OutOfBounds, Position, Span }
+import ./pictures { grid_of, picture_of }
 
 test "a new grid has a blank cell at each position, and nothing outside" {
   grid = Grid<Text>.new(2, 3, "-")
@@ -16,4 +17,11 @@ test "set changes one cell, and refuses a position outside the grid" {
   expect grid.cell_at(Position(0, 1))?.content == "b"
   expect grid.cell_at(Position(1, 0))?.content == ""
   expect grid.set(Position(2, 0), "x") fails OutOfBounds {}
+}
+
+test "update edits a cell's content in place, from any of its positions" {
+  var grid = grid_of("a < b / ^ ^ c")
+  grid.update(Position(1, 1), (edit text) => text.add("!"))
+  expect picture_of(grid) == "a! < b / ^ ^ c"
+  expect grid.update(Position(0, 3), (edit text) => text.clear()) fails OutOfBounds {}
 }
