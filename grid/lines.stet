@@ -22,6 +22,18 @@ pub fn Grid.insert(edit self, axis: Axis, at: Int, count: Size = 1) fails OutOfB
     }
   }
 
+  // No two cells become one, and no cell comes apart.
+  claim if succeeds {
+    every p: Position {
+      every q: Position {
+        if (old self).has(p) and (old self).has(q) {
+          @area(skip_lines(p, axis, at, count)).has(skip_lines(q, axis, at, count))
+            == (old self).area(p).has(q)
+        }
+      }
+    }
+  }
+
   // A new position is a blank cell, unless it's part of one from before the new lines.
   claim if succeeds {
     every p: Position {

@@ -102,6 +102,8 @@ pub fn Grid.split(edit self, position: Position) -> ignorable Area fails OutOfBo
 // The contents of the cells that begin in an area, in reading order.
 fn Grid.contents_in(self, area: Area) -> List<T> {
   require @contains(area)
+  spec anchors = @layout.anchors_in(area)
+  claim result.size == anchors.size and every i, p in anchors { identical(result[i], @content(p)) }
 
   @layout.anchors_in(area).map(p => @contents[p.row][p.column])
 }
