@@ -1,5 +1,5 @@
-// This file is only here for its proofs. The claims of a function that takes a closure are only
-// confirmed if something calls it.
+// This file is only here for its proofs. Generic code is proved for the types and closures that
+// something gives it.
 
 import ./mergegrid { Area, Grid, Position }
 
@@ -11,4 +11,8 @@ pub fn merge_lines(edit grid: Grid<Text>, selection: Area) -> Area {
 
 pub fn type_into(edit grid: Grid<Text>, position: Position, typed: Str) {
   grid.update(position, (edit text) => text.add(typed))
+}
+
+pub fn tab(grid: Grid<Text>, from: Position, is_backward: Bool) -> Position? {
+  if is_backward { grid.previous_cell(from) } else { grid.next_cell(from) }
 }
