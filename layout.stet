@@ -88,18 +88,12 @@ pub fn Layout.anchors_in(self, area: Area) -> List<Position> {
 
   var anchors = List<Position>()
   for row in area.rows.start..area.rows.end {
-    invariant every p: Position {
-      anchors.has(p) == (area.has(p) and @is_anchor(p) and p.row < row)
-    }
-
     invariant every i in 1..anchors.size { anchors[i - 1].is_before(anchors[i]) }
 
     for column in area.columns.start..area.columns.end {
       invariant every p: Position {
         anchors.has(p) == (area.has(p) and @is_anchor(p) and p.is_before(Position(row, column)))
       }
-
-      invariant every i in 1..anchors.size { anchors[i - 1].is_before(anchors[i]) }
 
       if @is_anchor(Position(row, column)) { anchors.push(Position(row, column)) }
     }
@@ -127,6 +121,7 @@ pub fn Layout.expand(self, selection: Area) -> Area {
       if seen.has(p) { wanted.contains(@area_at(p)) }
     }
 
+    // This is why the result is the smallest: nothing is taken in that another answer could omit.
     invariant every other: Area {
       if other.contains(selection) and @cuts_no_cell(other) { other.contains(wanted) }
     }
@@ -390,16 +385,6 @@ pub fn Layout.overlay(edit self, target: Area, source: Layout) {
 
   Area { rows, columns } = region
   for row in rows.start..rows.end {
-    invariant is_overlaid(
-      @column_spans,
-      @row_spans,
-      before,
-      target,
-      source,
-      region,
-      Position(row, columns.start),
-    )
-
     for column in columns.start..columns.end {
       invariant is_overlaid(
         @column_spans,

@@ -32,7 +32,6 @@ pub fn place<T: Owned>(rows: [List<SpanningCell<T>>], max_positions: Size) -> Pl
   var free_from = List<Size>(), placed = List<List<Area>>()
   for row, cells in rows {
     invariant placed.size == row and rows.size * free_from.size <= max_positions
-    invariant every i, areas in placed { areas.size == rows[i].size }
     invariant is_orderly(placed, rows.size, free_from.size)
     invariant every areas in placed {
       every area in areas { is_taken(free_from, area) }
@@ -63,10 +62,8 @@ fn place_row<T: Owned>(
   row = rows_left.start
   max_columns = max_positions / rows_left.end
   var areas = List<Area>(), column = 0
-  for done, cell in cells {
-    invariant areas.size == done and is_row_placed(areas, rows_left, before, free_from)
+  for cell in cells {
     invariant 0 <= column <= free_from.size and every area in areas { area.columns.end <= column }
-    invariant free_from.size == before.size or free_from.size <= max_columns
 
     while column < free_from.size and free_from[column] > row { column += 1 }
     width = free_width(free_from[column..], row, max(cell.column_span, 1))

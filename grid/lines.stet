@@ -117,7 +117,6 @@ fn rescue_contents<T: Owned + Copy>(edit contents: List<List<T>>, layout: Layout
 
   anchors = layout.anchors_in(hole)
   for done, anchor in anchors {
-    invariant fits(contents, layout)
     invariant every p: Position {
       if layout.has(p) {
         spec first = layout.area_at(p).top_left()

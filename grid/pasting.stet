@@ -83,8 +83,6 @@ fn Grid.overwrite(edit self, target: Area, source: Grid<T>) {
         and not target.has(first)
         and (old self).area(first) == (old self).area(p)
     }
-  } by {
-    layout.shares_cell(old @layout, p, @area(p).top_left())
   }
 }
 

@@ -32,11 +32,6 @@ pub fn Grid.from_rows(
   placed = placement.place(rows, max_positions)
   var grid = Grid<T>.new(rows.size, placed.column_count, blank)
   for row, areas in placed.areas {
-    invariant grid.row_count() == rows.size and grid.column_count() == placed.column_count
-    invariant every done in 0..row {
-      every i, area in placed.areas[done] { grid.has_cell(area, rows[done][i].content) }
-    }
-
     invariant every later in row..rows.size {
       every area in placed.areas[later] { grid.is_unmerged(area) }
     }
@@ -68,16 +63,7 @@ fn Grid.put_row(edit self, areas: [Area], cells: [SpanningCell<T>]) {
     if @has(p) and every area in areas { not area.has(p) } { @has_same_cell(old self, p) }
   }
 
-  spec before = self
-  for done, area in areas {
-    invariant @is_same_size(before)
-    invariant every i in 0..done { @has_cell(areas[i], cells[i].content) }
-    invariant every p: Position {
-      if @has(p) and every i in 0..done { not areas[i].has(p) } { @has_same_cell(before, p) }
-    }
-
-    @put(area, cells[done].content)
-  }
+  for i, area in areas { @put(area, cells[i].content) }
 }
 
 // Whether the grid has a cell with exactly this area and content.
