@@ -39,9 +39,18 @@ fn main() {
   grid.split(Position(1, 1))
   show("They're repeated at noon, and the keynote is split:", grid)
 
-  var cursor = Position(3, 0)
-  while grid.neighbor(cursor, :right) is some(next) {
-    Console.print("Right arrow: {grid.cell_at(next)?.content else panic("a neighbor is a cell")}")
-    cursor = next
+  // The cursor is in the right half of the merged cell.
+  cursor = Position(3, 2)
+  show_move("Down", grid, grid.neighbor(cursor, :down))
+  show_move("Left", grid, grid.neighbor(cursor, :left))
+  show_move("Tab", grid, grid.next_cell(cursor))
+  show_move("Shift-Tab from the corner", grid, grid.previous_cell(Position(0, 0)))
+}
+
+fn show_move(key: Str, grid: Grid<Text>, destination: Position?) {
+  if destination is some(to) and grid.cell_at(to) is some(found) {
+    Console.print("{key} leads to row {to.row}, column {to.column}: {found.content}")
+  } else {
+    Console.print("{key} leads nowhere")
   }
 }

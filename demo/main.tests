@@ -18,8 +18,10 @@ test "the demo ends with the timetable that its steps describe" {
     +---------+-------------------+---------+
     | 12:00   | Panel, Q&A        |         |
     +---------+-------------------+---------+
-    Right arrow: Panel, Q&A
-    Right arrow: Picnic
+    Down leads to row 4, column 2: Panel, Q&A
+    Left leads to row 3, column 0: 11:00
+    Tab leads to row 3, column 3: Picnic
+    Shift-Tab from the corner leads nowhere
     """
 
   expect printed.ends_with("{ending}\n")
