@@ -41,14 +41,15 @@ fn edit_bricks(row_count: Size, column_count: Size) {
   })
 
   timed("to_rows", () => grid.to_rows() == rows)
-  timed("tab through every cell", () => {
+  timed("tab through every cell and back", () => {
     var cursor = corner, visited = 1
     while grid.next_cell(cursor) is some(next) {
       cursor = next
       visited += 1
     }
 
-    visited == cell_count
+    while grid.previous_cell(cursor) is some(previous) { cursor = previous }
+    visited == cell_count and cursor == corner
   })
 
   timed("select", () => grid.select(corner, Position(1, 0)).columns.size() == column_count)
