@@ -16,3 +16,11 @@ SPEC.md leaves these open. Each says what the package does for now.
 5. A pasted table arrives exactly as it was, and only the cells that it covers completely are lost.
 6. Building from uneven rows loses no cell, and tells me of every repair.
 7. An edit that's refused changes nothing.
+
+## Other rules
+- A paste starts at exactly the position that's given, even inside a merged cell. That may be one past the last row or column, but no further.
+- If what a paste leaves of a cell isn't a rectangle, it becomes the rows above the paste, the rows below it, and a piece on each side. The first in reading order keeps the content, and the others are blank.
+- Pasting a table with no positions, inserting or deleting 0 lines, merging one cell and splitting a single position all change nothing. Such a merge doesn't call `combine`.
+- An arrow key keeps the cursor's own row or column as it crosses a merged cell. Neither arrows nor Tab wrap around the grid.
+- Repairs are listed row by row, with a row's resized cells before its gaps. A run of blank cells in one row is one repair.
+- A grid with no rows loses its column count when it goes through `to_rows` and `from_rows`.
