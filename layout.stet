@@ -61,6 +61,8 @@ pub fn Layout.contains(self, area: Area) -> Bool {
 
 // The area of all the positions, or none if there aren't any.
 pub fn Layout.bounds(self) -> Area? {
+  claim every p: Position { @has(p) == (result is some(area) and area.has(p)) }
+
   if @row_count() == 0 or @column_count() == 0 { return none }
   Area(Span(0, @row_count()), Span(0, @column_count()))
 }

@@ -1,6 +1,6 @@
 // Makes the same edits to a grid and to the model, and compares them after each one.
 
-import mergegrid { Area, Grid, Position, SpanningCell }
+import mergegrid { Area, Cell, Grid, Position, SpanningCell }
 import random
 import ./model { Rect, Listed, Model, Tile, from_rows, single }
 
@@ -12,6 +12,10 @@ fn any_position(edit rng: random.Rng, model: Model) -> Position {
 fn rect_of(area: Area) -> Rect {
   Area { rows, columns } = area
   Rect { top: rows.start, left: columns.start, bottom: rows.end, right: columns.end }
+}
+
+fn tiles_of(cells: [Cell<Text>]) -> List<Tile> {
+  cells.map(cell => Tile { rect: rect_of(cell.area), text: cell.content })
 }
 
 type Edit =
@@ -93,7 +97,7 @@ fn expect_same(grid: Grid<Text>, model: Model) {
   }
 
   cells = grid.cells()
-  expect cells.map(cell => Tile { rect: rect_of(cell.area), text: cell.content }) == model.tiles
+  expect tiles_of(cells) == model.tiles
   corners = cells.map(cell => cell.area.top_left())
   for i, corner in corners {
     expect grid.next_cell(corner) == corners.get(i + 1)
@@ -132,8 +136,12 @@ test "a grid agrees with a plain list of rectangles" (seed: u64) {
     selected: Rect? = rect_of(grid.select(from, to)) catch _ { none }
     expect selected == model.select(single(from.row, from.column), single(to.row, to.column))
 
+    rect = selected else continue
+    dragged = Area.at(from).hull(Area.at(to))
+    expect tiles_of(grid.cells_in(dragged)) == model.tiles.filter(tile => rect.contains(tile.rect))
+
     // Pasting a selection back where it came from changes nothing.
-    selection = grid.select(from, to) catch _ { continue }
+    selection = grid.select(from, to)
     grid.paste(selection.top_left(), grid.extract(selection))
     expect_same(grid, model)
   }

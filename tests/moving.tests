@@ -42,6 +42,12 @@ test "cells are listed once each, in reading order" {
   grid = grid_of(pinwheel)
   expect grid.cells().map(cell => cell.content[..]).join("") == "abcde"
   expect grid.cells_in(area(0, 1, 1, 2)).map(cell => cell.area) == [area(0, 0, 1, 2)]
+  expect grid.cells_in(area(1, 1, 2, 3)).map(cell => cell.content[..]).join("") == "abcde"
   expect grid.cells_in(area(0, 0, 1, 4)) fails OutOfBounds {}
   expect Grid<Text>.new(0, 2, ".").cells().is_empty()
+}
+
+test "a selection lists just its own cells" {
+  grid = grid_of("a b c d / e f < g / h i j ^")
+  expect grid.cells_in(area(1, 2, 3, 3)).map(cell => cell.content[..]).join("") == "fij"
 }
