@@ -22,5 +22,5 @@ SPEC.md leaves these open. Each says what the package does for now.
 - If what a paste leaves of a cell isn't a rectangle, it becomes the rows above the paste, the rows below it, and a piece on each side. The first in reading order keeps the content, and the others are blank.
 - Pasting a table with no positions, inserting or deleting 0 lines, merging one cell and splitting a single position all change nothing. Such a merge doesn't call `combine`.
 - An arrow key keeps the cursor's own row or column as it crosses a merged cell. Neither arrows nor Tab wrap around the grid.
-- Repairs are listed row by row, with a row's resized cells before its gaps. A run of blank cells in one row is one repair.
+- Repairs are listed row by row, with a row's resized cells before its gaps, each from left to right. A cell's row span comes before its column span. A run of blank cells in one row is one repair.
 - A grid with no rows loses its column count when it goes through `to_rows` and `from_rows`.

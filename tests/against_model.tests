@@ -1,6 +1,6 @@
 // Makes the same edits to a grid and to the model, and compares them after each one.
 
-import mergegrid { Area, Cell, Grid, Position, SpanningCell }
+import mergegrid { Area, Cell, Grid, Position, Repair, Resize, Span, SpanningCell }
 import random
 import ./model { Rect, Listed, Model, Tile, from_rows, single }
 
@@ -147,6 +147,34 @@ test "a grid agrees with a plain list of rectangles" (seed: u64) {
   }
 }
 
+// The repairs that turned these rows into the model, in the order that NOTES.md gives.
+fn repairs_of(listed: [List<Listed>], model: Model, places: [List<Rect>]) -> List<Repair> {
+  var repairs = List<Repair>()
+  for row, cells in listed {
+    for index, cell in cells {
+      rect = places[row][index]
+      tall = Resize { row, index, axis: :rows, from: cell.height, to: rect.bottom - rect.top }
+      if tall.from < tall.to { repairs.push(:invalid_span(tall)) }
+      if tall.from > tall.to { repairs.push(:past_last_row(tall)) }
+      wide = Resize { row, index, axis: :columns, from: cell.width, to: rect.right - rect.left }
+      if wide.from < wide.to { repairs.push(:invalid_span(wide)) }
+      if wide.from > wide.to { repairs.push(:overlap(wide)) }
+    }
+
+    var start = 0
+    for column in 0..=model.width {
+      if model.tile_at(row, column) is some(tile) and tile.text == "." { continue }
+      if start < column {
+        repairs.push(:gap(Area(Span(row, row + 1), Span(start, column))))
+      }
+
+      start = column + 1
+    }
+  }
+
+  repairs
+}
+
 test "uneven rows are placed as the model places them, and every repair is listed" (seed: u64) {
   var rng = random.new(seed)
   listed = List.filled_by(rng.below(7), row => {
@@ -171,6 +199,7 @@ test "uneven rows are placed as the model places them, and every repair is liste
 
   (grid, repairs) = Grid<Text>.from_rows(rows, ".", positions)
   expect_same(grid, model)
+  expect repairs == repairs_of(listed, model, places)
 
   // Making just the listed repairs by hand gives the model's spans and its blank cells.
   var blanks = List<Rect>()

@@ -48,6 +48,19 @@ test "a span below 1 becomes 1" {
   ]
 }
 
+test "repairs are listed row by row, with a row's resized cells before its gaps" {
+  expect built([[cell("a", 1, 0)], [cell("b"), cell("c", 9), cell("d", 0)], [cell("e", 2, 2)]]) == [
+    "a . . / b c d / e ^ .",
+    "row 0, cell 0: changed its column span from 0 to 1, since a span can't be less",
+    "row 0: added 2 blank cells at column 1",
+    "row 1, cell 1: changed its row span from 9 to 2, to end at the last row",
+    "row 1, cell 2: changed its row span from 0 to 1, since a span can't be less",
+    "row 2, cell 0: changed its row span from 2 to 1, to end at the last row",
+    "row 2, cell 0: changed its column span from 2 to 1, to avoid a cell from above",
+    "row 2: added 1 blank cell at column 2",
+  ]
+}
+
 test "no rows, or only empty ones, make a grid without positions" {
   count = each(0, 2)
   (grid, repairs) = Grid<Text>.from_rows(List.filled(count, List<SpanningCell<Text>>()), ".")
