@@ -113,12 +113,23 @@ pub fn Grid.update(edit self, position: Position, change: fn(edit T)) fails OutO
     if succeeds and @has(p) and not @area(position).has(p) { @has_same_cell(old self, p) }
   }
 
+  claim if succeeds {
+    identical(@content(position), changed((old self).content(position), change))
+  }
+
   if not @has(position) { fail OutOfBounds {} }
   anchor = @layout.area_at(position).top_left()
   change(edit @contents[anchor.row][anchor.column])
 }
 
 // The claims here and in grid/ are written in these terms.
+
+// What a change makes of a copy of some content.
+fn changed<T: Owned + Copy>(content: T, change: fn(edit T)) -> T {
+  var copied = copy content
+  change(edit copied)
+  copied
+}
 
 // The area of the cell that covers a position.
 pub spec fn Grid.area(self, p: Position) -> Area {

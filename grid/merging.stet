@@ -43,7 +43,16 @@ pub fn Grid.merge<T: Owned + Copy, E>(
   combine: fn([T]) -> T fails E,
 ) -> ignorable Area fails OutOfBounds | E {
   claim if fails { identical(self, old self) }
+  claim identical(@blank, old @blank)
   claim (fails OutOfBounds) == not (old self).contains(selection)
+
+  // Inside the grid, only `combine` can refuse a merge.
+  claim if (old self).contains(selection) {
+    spec joined = (old self).expand(selection)
+    spec is_one_cell = joined == (old self).area(joined.top_left())
+    succeeds == (is_one_cell or combine((old self).contents_in(joined)) succeeds)
+  }
+
   claim if succeeds {
     result == (old self).expand(selection) and @is_same_size(old self)
   }
@@ -77,6 +86,7 @@ pub fn Grid.merge<T: Owned + Copy, E>(
 pub fn Grid.split(edit self, position: Position) -> ignorable Area fails OutOfBounds {
   claim fails == not (old self).has(position)
   claim if fails { identical(self, old self) }
+  claim identical(@blank, old @blank)
   claim if succeeds {
     result == (old self).area(position) and @is_same_size(old self)
   }

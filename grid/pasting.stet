@@ -5,7 +5,9 @@ part of mergegrid
 // Expands the selection, and returns a copy of its cells as a table of their own.
 pub fn Grid.extract(self, selection: Area) -> Grid<T> fails OutOfBounds {
   claim fails == not @contains(selection)
-  claim if succeeds { @shows(result, @expand(selection)) }
+  claim if succeeds {
+    @shows(result, @expand(selection)) and identical(result.blank, @blank)
+  }
 
   Area { rows, columns } = @expand(selection)
   Grid {
@@ -25,6 +27,7 @@ pub fn Grid.paste(edit self, at: Position, source: Grid<T>) fails OutOfBounds {
   claim fails
     == not (0 <= at.row <= (old self).row_count() and 0 <= at.column <= (old self).column_count())
   claim if fails or source.bounds() is none { identical(self, old self) }
+  claim identical(@blank, old @blank)
   claim if succeeds and source.bounds() is some(bounds) {
     spec target = bounds.moved(at.row, at.column)
     @row_count() == max((old self).row_count(), target.rows.end)

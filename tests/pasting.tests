@@ -66,3 +66,13 @@ test "grids are equal if their cells and blanks are, whatever edits made them" {
   grid.delete(:rows, 0)
   expect grid == grid_of("x < f") and grid != grid_of("x . f")
 }
+
+test "a grid keeps its own blank, and an extract has the same one" {
+  var grid = Grid<Text>.new(2, 2, "-")
+  grid.paste(Position(0, 0), grid_of("a <"))
+  grid.merge(area(0, 0, 2, 2), _ => "x")
+  var clipboard = grid.extract(area(0, 0, 1, 1))
+  grid.split(Position(0, 0))
+  clipboard.split(Position(0, 0))
+  expect grid.blank == "-" and clipboard == grid and picture_of(grid) == "x - / - -"
+}
