@@ -1,5 +1,7 @@
 // Positions and rectangles. Rows and columns count from 0, at the top left.
 
+part proofs/geometry
+
 pub type Axis = rows | columns
 
 pub data Position { row: Int, column: Int }

@@ -112,6 +112,7 @@ pub spec fn Grid.keeps_rest(self, before: Grid<T>, hole: Area) -> Bool {
       spec first = if hole.has(cell.top_left()) { cell.first_beyond(hole) } else { cell.top_left() }
       if cell.overlaps(hole) {
         @has(p)
+          and @area(p) == cell.piece_at(p, hole)
           and cell.contains(@area(p))
           and cell.has(first)
           and not hole.has(first)
