@@ -1,6 +1,6 @@
 // Works out where the cells of uneven rows go.
 
-import ./geometry { Area, Span }
+import ./geometry { Area, Position, Span }
 
 // A cell as a document lists it, like HTML's <td>. It's only listed in the row where it begins.
 pub data SpanningCell<T: Owned> { content: T, row_span: Int = 1, column_span: Int = 1 }
@@ -28,6 +28,8 @@ pub fn place<T: Owned>(rows: [List<SpanningCell<T>>], max_positions: Size) -> Pl
       and is_orderly(result.areas, rows.size, result.column_count)
   }
 
+  claim if succeeds { result.is_layout_of(rows) }
+
   // For each column, the first row that no cell has reached yet.
   var free_from = List<Size>(), placed = List<List<Area>>()
   for row, cells in rows {
@@ -37,7 +39,18 @@ pub fn place<T: Owned>(rows: [List<SpanningCell<T>>], max_positions: Size) -> Pl
       every area in areas { is_taken(free_from, area) }
     }
 
-    placed.push(place_row(cells, Span(row, rows.size), max_positions, edit free_from))
+    invariant tracks(free_from, placed, row)
+    invariant every r in 0..row {
+      is_row_of(placed[r], rows[r], Span(r, rows.size), placed[..r])
+    }
+
+    invariant free_from.size == 0 or any areas in placed {
+      any area in areas { area.columns.end == free_from.size }
+    }
+
+    areas =
+      place_row(cells, Span(row, rows.size), max_positions, edit free_from, proof_only(placed))
+    placed.push(areas)
   }
 
   Placement { areas: placed, column_count: free_from.size }
@@ -49,10 +62,18 @@ fn place_row<T: Owned>(
   rows_left: Span,
   max_positions: Size,
   edit free_from: List<Size>,
+  above: ProofOnly<List<List<Area>>>,
 ) -> List<Area> fails TooLarge {
+  proved require tracks(free_from, above, rows_left.start)
   spec before = old free_from
   claim if succeeds {
     result.size == cells.size and is_row_placed(result, rows_left, before, free_from)
+  }
+
+  claim if succeeds { is_row_of(result, cells, rows_left, above) }
+  claim if succeeds { tracks(free_from, above + [result], rows_left.start + 1) }
+  claim if succeeds {
+    free_from.size == before.size or any area in result { area.columns.end == free_from.size }
   }
 
   claim if rows_left.end * before.size <= max_positions {
@@ -62,10 +83,28 @@ fn place_row<T: Owned>(
   row = rows_left.start
   max_columns = max_positions / rows_left.end
   var areas = List<Area>(), column = 0
-  for cell in cells {
+  for done, cell in cells {
     invariant 0 <= column <= free_from.size and every area in areas { area.columns.end <= column }
+    invariant areas.size == done and column == end_of(areas, done)
+    invariant free_from.size == max(before.size, column)
+    invariant every c in column..free_from.size { free_from[c] == before[c] }
+    invariant every i in 0..done {
+      is_area_of(areas[i], cells[i], rows_left, end_of(areas, i), above)
+    }
 
-    while column < free_from.size and free_from[column] > row { column += 1 }
+    invariant every p: Position {
+      if p.row >= row {
+        is_reached(free_from, p) == (is_reached(before, p) or any area in areas { area.has(p) })
+      }
+    }
+
+    spec from = column
+    while column < free_from.size and free_from[column] > row {
+      invariant from <= column <= free_from.size and every c in from..column { free_from[c] > row }
+
+      column += 1
+    }
+
     width = free_width(free_from[column..], row, max(cell.column_span, 1))
     if width > max_columns - column { fail TooLarge { max_positions } }
     bottom = row + cell.row_span.clamp(1, rows_left.size())
@@ -84,6 +123,73 @@ fn free_width(free_from: [Size], row: Size, wanted: Int) -> Int {
   require wanted >= 1
 
   free_from.first_items(wanted).find_where(first => first > row) else wanted
+}
+
+// Whether this is where the cells of these rows belong, with no more columns than they need.
+pub spec fn Placement.is_layout_of<T: Owned>(self, rows: [List<SpanningCell<T>>]) -> Bool {
+  @areas.size == rows.size
+    and (every row, areas in @areas {
+      is_row_of(areas, rows[row], Span(row, rows.size), @areas[..row])
+    })
+    and (every areas in @areas {
+      every area in areas { area.columns.end <= @column_count }
+    })
+    and (@column_count == 0 or any areas in @areas {
+      any area in areas { area.columns.end == @column_count }
+    })
+}
+
+// Whether this is where the cells of the first of `rows_left` belong, under the areas of `above`.
+pub spec fn is_row_of<T: Owned>(
+  areas: [Area],
+  cells: [SpanningCell<T>],
+  rows_left: Span,
+  above: [List<Area>],
+) -> Bool {
+  areas.size == cells.size and every i in 0..areas.size {
+    is_area_of(areas[i], cells[i], rows_left, end_of(areas, i), above)
+  }
+}
+
+// Whether an area starts at the first free column at or after `from`, and is as large as its cell
+// asks, but for the last row and any cell from above that's in its way.
+pub spec fn is_area_of<T: Owned>(
+  area: Area,
+  cell: SpanningCell<T>,
+  rows_left: Span,
+  from: Int,
+  above: [List<Area>],
+) -> Bool {
+  row = rows_left.start
+  Span { start, end } = area.columns
+  wanted = max(cell.column_span, 1)
+  area.rows.start == row
+    and area.rows.size() == min(max(cell.row_span, 1), rows_left.size())
+    and from <= start
+    and (every column in from..end { covers(above, Position(row, column)) == (column < start) })
+    and (end - start == wanted or (end - start < wanted and covers(above, Position(row, end))))
+}
+
+// The column after the first `count` areas of a row.
+pub spec fn end_of(areas: [Area], count: Int) -> Int {
+  if 0 < count <= areas.size { areas[count - 1].columns.end } else { 0 }
+}
+
+pub spec fn covers(placed: [List<Area>], p: Position) -> Bool {
+  any areas in placed {
+    any area in areas { area.has(p) }
+  }
+}
+
+// Whether `free_from` says just which positions are covered, from this row down.
+pub spec fn tracks(free_from: [Size], placed: [List<Area>], row: Int) -> Bool {
+  every p: Position {
+    if p.row >= row { is_reached(free_from, p) == covers(placed, p) }
+  }
+}
+
+pub spec fn is_reached(free_from: [Size], p: Position) -> Bool {
+  0 <= p.column < free_from.size and p.row < free_from[p.column]
 }
 
 // Whether each area begins in its own row and fits in the grid, and no two overlap.

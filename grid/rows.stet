@@ -29,11 +29,25 @@ pub fn Grid.from_rows(
     }
   }
 
+  // The rest of the grid is blank.
+  claim if succeeds {
+    spec wanted = placement.place(rows, max_positions)
+    result.0.column_count() == wanted.column_count
+      and identical(result.0.blank, old blank)
+      and every p: Position {
+        if result.0.has(p) and not placement.covers(wanted.areas, p) { result.0.is_fresh(p) }
+      }
+  }
+
   placed = placement.place(rows, max_positions)
   var grid = Grid<T>.new(rows.size, placed.column_count, blank)
   for row, areas in placed.areas {
     invariant every later in row..rows.size {
       every area in placed.areas[later] { grid.is_unmerged(area) }
+    }
+
+    invariant every p: Position {
+      if grid.has(p) and not placement.covers(placed.areas, p) { grid.is_fresh(p) }
     }
 
     grid.put_row(areas, rows[row])
@@ -57,7 +71,7 @@ pub fn Grid.to_rows(self) -> List<List<SpanningCell<T>>> {
 fn Grid.put_row(edit self, areas: [Area], cells: [SpanningCell<T>]) {
   require areas.size == cells.size
   proved require placement.is_in_order(areas) and every area in areas { @is_unmerged(area) }
-  claim @is_same_size(old self)
+  claim @is_same_size(old self) and identical(@blank, old @blank)
   claim every i, area in areas { @has_cell(area, cells[i].content) }
   claim every p: Position {
     if @has(p) and every area in areas { not area.has(p) } { @has_same_cell(old self, p) }
