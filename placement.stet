@@ -30,6 +30,13 @@ pub fn place<T: Owned>(rows: [List<SpanningCell<T>>], max_positions: Size) -> Pl
 
   claim if succeeds { result.is_layout_of(rows) }
 
+  // There's only one right answer, and it's refused only if it's too large.
+  claim every other: Placement {
+    if other.is_layout_of(rows) {
+      if succeeds { result == other } else { rows.size * other.column_count > max_positions }
+    }
+  }
+
   // For each column, the first row that no cell has reached yet.
   var free_from = List<Size>(), placed = List<List<Area>>()
   for row, cells in rows {
@@ -40,6 +47,10 @@ pub fn place<T: Owned>(rows: [List<SpanningCell<T>>], max_positions: Size) -> Pl
     }
 
     invariant tracks(free_from, placed, row)
+    invariant every other: Placement {
+      if other.is_layout_of(rows) { placed == other.areas[..row] }
+    }
+
     invariant every r in 0..row {
       is_row_of(placed[r], rows[r], Span(r, rows.size), placed[..r])
     }
@@ -76,6 +87,16 @@ fn place_row<T: Owned>(
     free_from.size == before.size or any area in result { area.columns.end == free_from.size }
   }
 
+  claim every other: List<Area> {
+    if is_row_of(other, cells, rows_left, above) {
+      if succeeds {
+        result == other
+      } else {
+        any area in other { rows_left.end * area.columns.end > max_positions }
+      }
+    }
+  }
+
   claim if rows_left.end * before.size <= max_positions {
     rows_left.end * free_from.size <= max_positions
   }
@@ -98,6 +119,10 @@ fn place_row<T: Owned>(
       }
     }
 
+    invariant every other: List<Area> {
+      if is_row_of(other, cells, rows_left, above) { areas == other[..done] }
+    }
+
     spec from = column
     while column < free_from.size and free_from[column] > row {
       invariant from <= column <= free_from.size and every c in from..column { free_from[c] > row }
@@ -106,6 +131,23 @@ fn place_row<T: Owned>(
     }
 
     width = free_width(free_from[column..], row, max(cell.column_span, 1))
+    prove every other: List<Area> {
+      if is_row_of(other, cells, rows_left, above) {
+        other[done].columns.start == column and other[done].columns.end == column + width
+      }
+    } by {
+      if is_row_of(other, cells, rows_left, above) {
+        spec span = other[done].columns
+        prove end_of(other, done) == from
+        prove is_area_of(other[done], cell, rows_left, from, above)
+        prove not covers(above, Position(row, column))
+          and not covers(above, Position(row, span.start))
+        prove span.start == column
+        prove covers(above, Position(row, span.end)) == is_reached(before, Position(row, span.end))
+        prove width == max(cell.column_span, 1) or covers(above, Position(row, column + width))
+      }
+    }
+
     if width > max_columns - column { fail TooLarge { max_positions } }
     bottom = row + cell.row_span.clamp(1, rows_left.size())
     free_from.grow_to(column + width, 0)

@@ -17,6 +17,7 @@ pub fn Grid.from_rows(
   take blank: T,
   max_positions: Size = system.default_decode_limit,
 ) -> (Grid<T>, List<Repair>) fails TooLarge {
+  claim succeeds == (placement.place(rows, max_positions) succeeds)
   claim if succeeds {
     result.0.row_count() == rows.size
       and result.0.row_count() * result.0.column_count() <= max_positions
