@@ -40,6 +40,14 @@ pub fn Grid.from_rows(
       }
   }
 
+  // Every repair is listed, once and in order, and nothing else is.
+  claim if succeeds {
+    spec wanted = placement.place(rows, max_positions)
+    repairs.tells_all(result.1, rows, wanted, rows.size)
+      and repairs.is_in_order(result.1)
+      and every repair in result.1 { repairs.was_made(repair, rows, wanted) }
+  }
+
   placed = placement.place(rows, max_positions)
   var grid = Grid<T>.new(rows.size, placed.column_count, blank)
   for row, areas in placed.areas {
