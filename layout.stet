@@ -104,6 +104,29 @@ pub fn Layout.anchors_in(self, area: Area) -> List<Position> {
   anchors
 }
 
+// For each row, the areas of the cells that begin in it, from left to right.
+pub fn Layout.areas_by_row(self) -> List<List<Area>> {
+  claim result.size == @row_count()
+  claim every row, areas in result { @lists_row(areas, row, @column_count()) }
+
+  var rows = List<List<Area>>()
+  rows.reserve(@row_count())
+  for row in 0..@row_count() {
+    invariant rows.size == row and every r, areas in rows { @lists_row(areas, r, @column_count()) }
+
+    var areas = List<Area>()
+    for column in 0..@column_count() {
+      invariant @lists_row(areas, row, column)
+
+      if @is_anchor(Position(row, column)) { areas.push(@area_at(Position(row, column))) }
+    }
+
+    rows.push(areas)
+  }
+
+  rows
+}
+
 // Returns the smallest area that contains the selection and cuts through no cell.
 pub fn Layout.expand(self, selection: Area) -> Area {
   require @contains(selection)
@@ -424,6 +447,22 @@ pub spec fn Layout.area_after_insert(self, axis: Axis, at: Size, count: Size, p:
   } else {
     Area.at(p)
   }
+}
+
+// Whether these are the cells that begin in a row before column `end`, from left to right.
+pub spec fn Layout.lists_row(self, areas: [Area], row: Int, end: Int) -> Bool {
+  (every area in areas {
+    area.rows.start == row
+      and area.columns.start < end
+      and @has(area.top_left())
+      and @area_at(area.top_left()) == area
+  })
+    and (every j in 0..areas.size {
+      every i in 0..j { areas[i].columns.start < areas[j].columns.start }
+    })
+    and every p: Position {
+      if p.row == row and p.column < end and @has(p) and @is_anchor(p) { areas.has(@area_at(p)) }
+    }
 }
 
 // Whether the spans of one line cover each of its positions once.

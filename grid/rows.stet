@@ -68,13 +68,13 @@ pub fn Grid.from_rows(
 // Lists the cells that begin in each row, as a document would store them. from_rows turns them back
 // into the same grid with no repairs, except that a grid with no rows forgets its columns.
 pub fn Grid.to_rows(self) -> List<List<SpanningCell<T>>> {
-  var rows = List.filled(@row_count(), List<SpanningCell<T>>())
-  for Cell { area, content } in @cells() {
-    cell = SpanningCell<T> { content, row_span: area.rows.size(), column_span: area.columns.size() }
-    rows[area.rows.start].push(cell)
-  }
+  claim @is_saved_as(result, @layout.areas_by_row())
 
-  rows
+  @layout.areas_by_row().map(areas => areas.map(area => SpanningCell<T> {
+    content: @contents[area.rows.start][area.columns.start],
+    row_span: area.rows.size(),
+    column_span: area.columns.size(),
+  }))
 }
 
 fn Grid.put_row(edit self, areas: [Area], cells: [SpanningCell<T>]) {
@@ -94,6 +94,18 @@ pub spec fn Grid.has_cell(self, area: Area, content: T) -> Bool {
   @has(area.top_left())
     and @area(area.top_left()) == area
     and identical(@content(area.top_left()), content)
+}
+
+// Whether the rows have the spans and the contents of the cells at these areas.
+pub spec fn Grid.is_saved_as(self, rows: [List<SpanningCell<T>>], placed: [List<Area>]) -> Bool {
+  rows.size == placed.size and every row, areas in placed {
+    rows[row].size == areas.size and every i, area in areas {
+      spec cell = rows[row][i]
+      cell.row_span == area.rows.size()
+        and cell.column_span == area.columns.size()
+        and @has_cell(area, cell.content)
+    }
+  }
 }
 
 spec fn Grid.is_unmerged(self, area: Area) -> Bool {
