@@ -3,13 +3,13 @@
 
 pub module
 
-part grid/merging, grid/lines, grid/pasting, grid/moving, grid/rows
+part grid/merging, grid/lines, grid/pasting, grid/moving, grid/rows, proofs/saving
 
 import system
 import ./geometry { skip_lines }
 import ./layout { Layout }
 import ./matrix
-import ./placement
+import ./placement { Placement }
 import ./repairs
 
 pub type Axis = geometry.Axis

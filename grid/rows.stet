@@ -17,7 +17,6 @@ pub fn Grid.from_rows(
   take blank: T,
   max_positions: Size = system.default_decode_limit,
 ) -> (Grid<T>, List<Repair>) fails TooLarge {
-  claim succeeds == (placement.place(rows, max_positions) succeeds)
   claim if succeeds {
     result.0.row_count() == rows.size
       and result.0.row_count() * result.0.column_count() <= max_positions
@@ -30,22 +29,38 @@ pub fn Grid.from_rows(
     }
   }
 
-  // The rest of the grid is blank.
+  // Rows have just one right placement. They're refused only if that's too large.
   claim if succeeds {
-    spec wanted = placement.place(rows, max_positions)
-    result.0.column_count() == wanted.column_count
-      and identical(result.0.blank, old blank)
-      and every p: Position {
-        if result.0.has(p) and not placement.covers(wanted.areas, p) { result.0.is_fresh(p) }
-      }
+    any wanted: Placement { wanted.is_layout_of(rows) }
+  }
+
+  claim every wanted: Placement {
+    if wanted.is_layout_of(rows) {
+      succeeds == (rows.size * wanted.column_count <= max_positions)
+    }
+  }
+
+  // The grid has the cells of that placement, and the rest of it is blank.
+  claim every wanted: Placement {
+    if succeeds and wanted.is_layout_of(rows) {
+      result.0.column_count() == wanted.column_count
+        and identical(result.0.blank, old blank)
+        and (every row, areas in wanted.areas {
+          every i, area in areas { result.0.has_cell(area, rows[row][i].content) }
+        })
+        and every p: Position {
+          if result.0.has(p) and not placement.covers(wanted.areas, p) { result.0.is_fresh(p) }
+        }
+    }
   }
 
   // Every repair is listed, once and in order, and nothing else is.
-  claim if succeeds {
-    spec wanted = placement.place(rows, max_positions)
-    repairs.tells_all(result.1, rows, wanted, rows.size)
-      and repairs.is_in_order(result.1)
-      and every repair in result.1 { repairs.was_made(repair, rows, wanted) }
+  claim every wanted: Placement {
+    if succeeds and wanted.is_layout_of(rows) {
+      repairs.tells_all(result.1, rows, wanted, rows.size)
+        and repairs.is_in_order(result.1)
+        and every repair in result.1 { repairs.was_made(repair, rows, wanted) }
+    }
   }
 
   placed = placement.place(rows, max_positions)

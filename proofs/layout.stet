@@ -34,6 +34,30 @@ pub proof fn outside_stays_outside(layout: Layout, area: Area) {
   }
 }
 
+pub proof fn same_areas_make_same_layout(a: Layout, b: Layout) {
+  require a.is_same_size(b) and every p: Position {
+    if a.has(p) { a.area_at(p) == b.area_at(p) }
+  }
+
+  claim identical(a, b)
+
+  prove every row in 0..a.row_count() { a.column_spans[row] == b.column_spans[row] } by {
+    prove every column in 0..a.column_count() {
+      a.column_spans[row][column] == b.column_spans[row][column]
+    } by {
+      prove a.area_at(Position(row, column)) == b.area_at(Position(row, column))
+    }
+  }
+
+  prove every column in 0..a.column_count() { a.row_spans[column] == b.row_spans[column] } by {
+    prove every row in 0..a.row_count() {
+      a.row_spans[column][row] == b.row_spans[column][row]
+    } by {
+      prove a.area_at(Position(row, column)) == b.area_at(Position(row, column))
+    }
+  }
+}
+
 // A layout's claims, with the row and the column of each position swapped.
 proof fn tiling_is_symmetric(layout: Layout) {
   claim every p: Position {
