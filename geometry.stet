@@ -1,5 +1,8 @@
 // Positions and rectangles. Rows and columns count from 0, at the top left.
 
+// proved.stet asks for more. This line is the one that `stet add` sees.
+must only panic explicitly
+
 part proofs/geometry
 
 pub type Axis = rows | columns
@@ -26,10 +29,18 @@ pub fn Position.with_line(self, axis: Axis, line: Int) -> Position {
 // is a row or a column.
 pub data Span { start: Size, end: Size } where start < end
 
-pub fn Span.new(start: Size, end: Size) -> Span { Span { start, end } }
+pub fn Span.new(start: Size, end: Size) -> Span {
+  require start < end
+
+  Span { start, end }
+}
 
 // The span that has just this line.
-pub fn Span.at(line: Size) -> Span { Span { start: line, end: line + 1 } }
+pub fn Span.at(line: Size) -> Span {
+  require line < Size.largest()
+
+  Span { start: line, end: line + 1 }
+}
 
 pub fn Span.size(self) -> Size { @end - @start }
 
@@ -44,6 +55,8 @@ pub fn Span.hull(self, other: Span) -> Span { Span(min(@start, other.start), max
 
 // What a span becomes when lines are inserted before line `at`. It grows if they're inside it.
 pub fn Span.after_insert(self, at: Size, count: Size) -> Span {
+  require @end + count <= Size.largest()
+
   if at <= @start { return Span(@start + count, @end + count) }
   if at < @end { Span(@start, @end + count) } else { self }
 }
@@ -74,7 +87,7 @@ pub fn Area.new(rows: Span, columns: Span) -> Area { Area { rows, columns } }
 
 // The area that has just this position.
 pub fn Area.at(position: Position) -> Area {
-  require position.row >= 0 and position.column >= 0
+  require 0 <= position.row < Size.largest() and 0 <= position.column < Size.largest()
 
   Area(Span.at(position.row), Span.at(position.column))
 }
@@ -110,15 +123,21 @@ pub fn Area.hull(self, other: Area) -> Area {
 }
 
 pub fn Area.after_insert(self, axis: Axis, at: Size, count: Size) -> Area {
+  require @lines(axis).end + count <= Size.largest()
+
   @with_lines(axis, @lines(axis).after_insert(at, count))
 }
 
 pub fn Area.after_delete(self, axis: Axis, deleted: Span) -> Area {
+  require not deleted.contains(@lines(axis))
+
   @with_lines(axis, @lines(axis).after_delete(deleted))
 }
 
 // The same area, further down and to the right.
 pub fn Area.moved(self, down: Size, across: Size) -> Area {
+  require @rows.end + down <= Size.largest() and @columns.end + across <= Size.largest()
+
   Area(
     Span(@rows.start + down, @rows.end + down),
     Span(@columns.start + across, @columns.end + across),

@@ -1,5 +1,8 @@
 // The shape of a grid: which rectangle covers each position. It knows nothing of contents.
 
+// proved.stet asks for more. This line is the one that `stet add` sees.
+must only panic explicitly
+
 part proofs/layout
 
 import ./geometry { Area, Axis, Position, Span, skip_lines }
@@ -86,6 +89,7 @@ pub fn Layout.is_anchor(self, position: Position) -> Bool {
 pub fn Layout.anchors_in(self, area: Area) -> List<Position> {
   require @contains(area)
   claim every p: Position { result.has(p) == (area.has(p) and @is_anchor(p)) }
+  claim result.all(p => @has(p))
   claim every i in 1..result.size { result[i - 1].is_before(result[i]) }
 
   var anchors = List<Position>()
@@ -151,7 +155,8 @@ pub fn Layout.expand(self, selection: Area) -> Area {
       if other.contains(selection) and @cuts_no_cell(other) { other.contains(wanted) }
     }
 
-    decreases @row_count() + @column_count() - seen.rows.size() - seen.columns.size()
+    // The bound is the type's, so that `stet add` can see that this ends without using a claim.
+    decreases 2 * Size.largest() - seen.rows.size() - seen.columns.size()
 
     strip = next_strip(seen, wanted)
     seen = seen.hull(strip)
@@ -284,7 +289,7 @@ fn Layout.insert_columns(edit self, at: Size, count: Size) {
 fn is_crossed(line: [Span], at: Size) -> Bool { at < line.size and line[at].start < at }
 
 fn insert_spans(edit line: List<Span>, at: Size, count: Size) {
-  require at <= line.size
+  require at <= line.size and line.size + count <= Size.largest()
   proved require is_partition(line)
   claim line.size == old line.size + count
   claim every i in 0..line.size {
@@ -384,6 +389,10 @@ pub fn Layout.crop(self, area: Area) -> Layout {
 }
 
 fn crop_spans(lines: [List<Span>], outer: Span, inner: Span) -> List<List<Span>> {
+  proved require outer.end <= lines.size and every i in outer.start..outer.end {
+    inner.end <= lines[i].size and every j in inner.start..inner.end { inner.contains(lines[i][j]) }
+  }
+
   List.filled_by(outer.size(), i => List.filled_by(inner.size(), j => {
     span = lines[outer.start + i][inner.start + j]
     Span(span.start - inner.start, span.end - inner.start)
@@ -431,6 +440,10 @@ pub fn Layout.overlay(edit self, target: Area, source: Layout) {
 
 // The area that covers a position once `source` is laid over `target`, given the one that did.
 pub fn overlaid(position: Position, covered: Area, target: Area, source: Layout) -> Area {
+  require covered.has(position)
+  require target.rows.size() == source.row_count()
+    and target.columns.size() == source.column_count()
+
   if not target.has(position) { return covered.piece_at(position, target) }
   top = target.rows.start
   left = target.columns.start

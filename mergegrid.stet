@@ -100,8 +100,7 @@ pub fn Grid.set(edit self, position: Position, take content: T) fails OutOfBound
   }
 
   if not @has(position) { fail OutOfBounds {} }
-  anchor = @layout.area_at(position).top_left()
-  @contents[anchor.row][anchor.column] = content
+  _ = @replace_content(position, content)
 }
 
 // Changes the content of the cell that covers a position in place, without copying it.
@@ -118,8 +117,28 @@ pub fn Grid.update(edit self, position: Position, change: fn(edit T)) fails OutO
   }
 
   if not @has(position) { fail OutOfBounds {} }
+
+  // The content is moved out and back, since an index that's written beside a call of the user's
+  // closure can't be proved to be in range.
+  var content = @replace_content(position, @blank)
+  change(edit content)
+  _ = @replace_content(position, content)
+}
+
+// Gives the cell that covers a position a new content, and returns its old one.
+fn Grid.replace_content(edit self, position: Position, take content: T) -> T {
+  require @has(position)
+
   anchor = @layout.area_at(position).top_left()
-  change(edit @contents[anchor.row][anchor.column])
+  replace(edit @contents[anchor.row][anchor.column], content)
+}
+
+// The content of the cell that begins at a position. Closures read through this, since an index
+// that's written inside one can't be proved to be in range.
+fn Grid.content_at(self, anchor: Position) -> read T {
+  require @has(anchor)
+
+  @contents[anchor.row][anchor.column]
 }
 
 // The claims here and in grid/ are written in these terms.

@@ -1,6 +1,11 @@
 // This file is only here for its proofs. Generic code is proved for the types and closures that
 // something gives it.
 
+// These cover the whole package. If they were in mergegrid.stet, an importer's release would be
+// refused, since it checks the generic code's guards again without the help of the claims.
+must not panic
+must terminate
+
 import ./mergegrid { Area, Grid, Position }
 
 pub data TooLong {}

@@ -115,7 +115,7 @@ fn Grid.contents_in(self, area: Area) -> List<T> {
   spec anchors = @layout.anchors_in(area)
   claim result.size == anchors.size and every i, p in anchors { identical(result[i], @content(p)) }
 
-  @layout.anchors_in(area).map(p => @contents[p.row][p.column])
+  @layout.anchors_in(area).map(p => @content_at(p))
 }
 
 // Replaces the cells of an area with one cell.

@@ -73,7 +73,7 @@ fn Grid.overwrite(edit self, target: Area, source: Grid<T>) {
     from = Position(row - target.rows.start, column - target.columns.start)
 
     // The source's blank may not be the same as this grid's.
-    if source.layout.is_anchor(from) { source.contents[from.row][from.column] } else { @blank }
+    if source.layout.is_anchor(from) { source.content_at(from) } else { @blank }
   })
 
   @layout.overlay(target, source.layout)

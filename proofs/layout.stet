@@ -173,4 +173,13 @@ proof fn crop_tiles(layout: Layout, area: Area) {
       layout.area_at(source).has(source) and area.contains(layout.area_at(source))
     }
   }
+
+  claim every row in area.rows.start..area.rows.end {
+    every column in area.columns.start..area.columns.end {
+      area.columns.contains(layout.column_spans[row][column])
+        and area.rows.contains(layout.row_spans[column][row])
+    }
+  } by {
+    prove area.contains(layout.area_at(Position(row, column)))
+  }
 }

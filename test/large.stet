@@ -69,7 +69,7 @@ fn edit_bricks(row_count: Size, column_count: Size) {
 
   timed("cells", () => total(grid) == cell_count)
   timed("merge everything", () => {
-    grid.merge(grid.select(corner, Position(row_count - 1, 0)), numbers => numbers.sum())
+    grid.merge(grid.select(corner, Position(row_count - 1, 0)), ones => ones.count(n => n == 1))
     grid.cell_at(corner)?.content == cell_count
   })
 
@@ -81,6 +81,13 @@ fn main() {
   edit_bricks(1000, 1000)
   edit_bricks(2, 500_000)
   edit_bricks(250_000, 4)
+
+  Console.print("A cell that's typed into")
+  timed("append 1,000,000 letters", () => {
+    var grid = Grid<Text>.new(2, 2, "")
+    for _ in 0..1_000_000 { grid.update(Position(1, 1), (edit text) => text.push('a')) }
+    grid.cell_at(Position(1, 1))?.content.size == 1_000_000
+  })
 
   Console.print("A table that's built up a line at a time")
   for axis in Axis.all {

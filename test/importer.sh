@@ -1,0 +1,33 @@
+#!/bin/sh
+# Releases a program that adds the package and uses it with a type of its own. That checks the
+# generic code again, and can fail even though this project's own proofs pass.
+set -eu
+
+package=$PWD
+project=$(mktemp -d)
+trap 'rm -rf "$project"' EXIT
+cd "$project"
+
+stet new . tool empty
+stet add "$package" docs/mergegrid > added.txt 2>&1 || { cat added.txt; exit 1; }
+if grep 'may not terminate' added.txt; then exit 1; fi
+
+cat > src/main.stet <<'END'
+import docs/mergegrid { Grid, Position }
+
+data Paragraph { text: Text = "", indent: F64 = 0.0 }
+
+fn main() {
+  var grid = Grid<Paragraph>.new(2, 2, Paragraph {})
+  grid.update(Position(0, 0), (edit paragraph) => paragraph.text.add("a"))
+  grid.merge(grid.select(Position(0, 0), Position(1, 1)), paragraphs => paragraphs[0])
+  grid.paste(Position(2, 0), grid.extract(grid.select(Position(0, 0), Position(0, 0))))
+  grid.delete(:rows, 0)
+  grid.insert(:columns, 2)
+  (loaded, _) = Grid<Paragraph>.from_rows(grid.to_rows(), grid.blank, 100)
+  Console.print(loaded.cells().map(cell => "[{cell.content.text}]").join(""))
+}
+END
+
+stet release
+test "$(out/main)" = "[a][][a][][]"
