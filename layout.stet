@@ -94,8 +94,6 @@ pub fn Layout.anchors_in(self, area: Area) -> List<Position> {
 
   var anchors = List<Position>()
   for row in area.rows.start..area.rows.end {
-    invariant every i in 1..anchors.size { anchors[i - 1].is_before(anchors[i]) }
-
     for column in area.columns.start..area.columns.end {
       invariant every p: Position {
         anchors.has(p) == (area.has(p) and @is_anchor(p) and p.is_before(Position(row, column)))
@@ -116,12 +114,8 @@ pub fn Layout.areas_by_row(self) -> List<List<Area>> {
   var rows = List<List<Area>>()
   rows.reserve(@row_count())
   for row in 0..@row_count() {
-    invariant rows.size == row and every r, areas in rows { @lists_row(areas, r, @column_count()) }
-
     var areas = List<Area>()
     for column in 0..@column_count() {
-      invariant @lists_row(areas, row, column)
-
       if @is_anchor(Position(row, column)) { areas.push(@area_at(Position(row, column))) }
     }
 
@@ -145,7 +139,6 @@ pub fn Layout.expand(self, selection: Area) -> Area {
   // starting over would take quadratic time on cells that are staggered like bricks.
   var seen = selection, wanted = @hull_of_cells(selection)
   while seen != wanted {
-    invariant @contains(wanted) and wanted.contains(seen) and seen.contains(selection)
     invariant every p: Position {
       if seen.has(p) { wanted.contains(@area_at(p)) }
     }

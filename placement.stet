@@ -61,6 +61,19 @@ pub fn place<T: Owned>(rows: [List<SpanningCell<T>>], max_positions: Size) -> Pl
 
     areas =
       place_row(cells, Span(row, rows.size), max_positions, edit free_from, proof_only(placed))
+
+    // A cell from above that has one of this row's new columns has ended.
+    prove every earlier in placed {
+      every other in earlier {
+        every area in areas { not other.overlaps(area) }
+      }
+    } by {
+      spec shared = Position(row, max(other.columns.start, area.columns.start))
+      prove if other.overlaps(area) {
+        other.has(shared) and area.has(shared) and covers(placed, shared)
+      }
+    }
+
     placed.push(areas)
   }
 
@@ -105,14 +118,11 @@ fn place_row<T: Owned>(
   max_columns = max_positions / rows_left.end
   var areas = List<Area>(), column = 0
   for done, cell in cells {
-    invariant 0 <= column <= free_from.size and every area in areas { area.columns.end <= column }
     invariant areas.size == done and column == end_of(areas, done)
     invariant free_from.size == max(before.size, column)
     invariant every c in column..free_from.size { free_from[c] == before[c] }
-    invariant every i in 0..done {
-      is_area_of(areas[i], cells[i], rows_left, end_of(areas, i), above)
-    }
 
+    // The list marks what the rows above took, and what this row has taken so far.
     invariant every p: Position {
       if p.row >= row {
         is_reached(free_from, p) == (is_reached(before, p) or any area in areas { area.has(p) })
@@ -131,6 +141,8 @@ fn place_row<T: Owned>(
     }
 
     width = free_width(free_from[column..], row, max(cell.column_span, 1))
+
+    // Any right answer has this same area next.
     prove every other: List<Area> {
       if is_row_of(other, cells, rows_left, above) {
         other[done].columns.start == column and other[done].columns.end == column + width
@@ -138,12 +150,10 @@ fn place_row<T: Owned>(
     } by {
       if is_row_of(other, cells, rows_left, above) {
         spec span = other[done].columns
-        prove end_of(other, done) == from
         prove is_area_of(other[done], cell, rows_left, from, above)
         prove not covers(above, Position(row, column))
           and not covers(above, Position(row, span.start))
         prove span.start == column
-        prove covers(above, Position(row, span.end)) == is_reached(before, Position(row, span.end))
         prove width == max(cell.column_span, 1) or covers(above, Position(row, column + width))
       }
     }

@@ -46,11 +46,9 @@ pub fn list<T: Owned>(rows: [List<SpanningCell<T>>], placed: Placement) -> List<
     invariant free_from.size == placed.column_count and tracks(free_from, placed.areas[..row], row)
     invariant every repair in repairs { was_made(repair, rows, placed) and rank(repair).0 < row }
     invariant tells_all(repairs, rows, placed, row)
-    invariant is_in_order(repairs)
 
     spec before = free_from
     for done, area in areas {
-      invariant free_from.size == placed.column_count
       invariant every p: Position {
         if p.row >= row {
           is_reached(free_from, p)
@@ -61,15 +59,13 @@ pub fn list<T: Owned>(rows: [List<SpanningCell<T>>], placed: Placement) -> List<
       free_from[area.columns.start..area.columns.end].fill(area.rows.end)
     }
 
-    prove tracks(free_from, placed.areas[..row + 1], row)
+    // No later row can reach this one, so what's still free in it is a gap.
     prove every p: Position {
       if p.row == row { is_reached(free_from, p) == covers(placed.areas, p) }
     }
 
     resizes = resizes_in(row, rows[row], areas)
     gaps = gaps_in(row, free_from)
-    prove every repair in resizes { was_made(repair, rows, placed) }
-    prove every repair in gaps { was_made(repair, rows, placed) }
     repairs.append(resizes)
     repairs.append(gaps)
   }
@@ -99,7 +95,6 @@ fn resizes_in<T: Owned>(row: Size, cells: [SpanningCell<T>], areas: [Area]) -> L
         and resize.index < index
     }
 
-    invariant tells_resizes(repairs, row, cells, areas[..index])
     invariant is_in_order(repairs)
 
     cell = cells[index]
@@ -135,12 +130,6 @@ fn gaps_in(row: Size, free_from: [Size]) -> List<Repair> {
   var repairs = List<Repair>(), start = 0
   for column, first in free_from {
     invariant 0 <= start <= column
-    invariant every repair in repairs {
-      repair is :gap(area)
-        and area.rows == Span.at(row)
-        and is_free_run(free_from, row, area.columns)
-        and area.columns.start < start
-    }
 
     invariant every c in start..column { free_from[c] <= row }
     invariant if start < column { column < free_from.size and free_from[column] <= row }
@@ -148,12 +137,9 @@ fn gaps_in(row: Size, free_from: [Size]) -> List<Repair> {
       or start == free_from.size
       or free_from[start - 1] > row
       or free_from[start] > row
-    invariant if start < column { free_from[start] <= row }
     invariant every c in 0..start {
       if free_from[c] <= row { tells_gap(repairs, Position(row, c)) }
     }
-
-    invariant is_in_order(repairs)
 
     end = column + 1
     if first > row {

@@ -47,16 +47,8 @@ pub fn Grid.next_cell(self, from: Position) -> Position? {
   if not @has(from) { return none }
   first = @layout.area_at(from).top_left()
   for row in first.row..@row_count() {
-    invariant every p: Position {
-      if @starts_cell(p) and first.is_before(p) { p.row >= row }
-    }
-
     start = if row == first.row { first.column + 1 } else { 0 }
     for column in start..@column_count() {
-      invariant every p: Position {
-        if @starts_cell(p) and first.is_before(p) { not p.is_before(Position(row, column)) }
-      }
-
       if @layout.is_anchor(Position(row, column)) { return Position(row, column) }
     }
   }
@@ -79,16 +71,8 @@ pub fn Grid.previous_cell(self, from: Position) -> Position? {
   if not @has(from) { return none }
   first = @layout.area_at(from).top_left()
   for row in reverse 0..first.row + 1 {
-    invariant every p: Position {
-      if @starts_cell(p) and p.is_before(first) { p.row < row }
-    }
-
     end = if row == first.row { first.column } else { @column_count() }
     for column in reverse 0..end {
-      invariant every p: Position {
-        if @starts_cell(p) and p.is_before(first) { p.is_before(Position(row, column)) }
-      }
-
       if @layout.is_anchor(Position(row, column)) { return Position(row, column) }
     }
   }

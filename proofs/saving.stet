@@ -24,7 +24,6 @@ pub proof fn loading_undoes_saving<T: Owned + Copy>(grid: Grid<T>, max_positions
       layout.shares_cell(grid.layout, p, area.top_left())
       prove placed.areas[area.rows.start].has(area)
       prove loaded.0.has_cell(area, grid.content(p))
-      layout.shares_cell(loaded.0.layout, area.top_left(), p)
     }
   }
 
@@ -32,8 +31,6 @@ pub proof fn loading_undoes_saving<T: Owned + Copy>(grid: Grid<T>, max_positions
   prove every repair in loaded.1 { not repairs.was_made(repair, rows, placed) } by {
     if repair is :gap(area) { prove placement.covers(placed.areas, area.top_left()) }
   }
-
-  prove if loaded.1.size > 0 { repairs.was_made(loaded.1[0], rows, placed) }
 }
 
 proof fn saved_rows_are_placed_as_they_were<T: Owned + Copy>(
