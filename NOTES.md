@@ -16,6 +16,7 @@ SPEC.md leaves these open. Each says what the package does for now.
 5. A pasted table arrives exactly as it was, and only the cells that it covers completely are lost.
 6. Building from uneven rows loses no cell, and tells me of every repair.
 7. An edit that's refused changes nothing.
+8. A grid that has rows comes back from `to_rows` and `from_rows` just as it was, with no repairs.
 
 ## Other rules
 - A paste starts at exactly the position that's given, even inside a merged cell. That may be one past the last row or column, but no further.

@@ -1,4 +1,4 @@
-import mergegrid { Grid, SpanningCell, TooLarge }
+import mergegrid { Grid, OutOfBounds, SpanningCell, TooLarge }
 import ./pictures { grid_of, picture_of }
 
 fn cell(content: Str, row_span: Int = 1, column_span: Int = 1) -> SpanningCell<Text> {
@@ -77,4 +77,9 @@ test "a grid that would be too large is refused before it's allocated" {
 
 test "a cell is listed only in the row where it begins" {
   expect grid_of("a < b / ^ ^ ^").to_rows() == [[cell("a", 2, 2), cell("b", 2)], []]
+}
+
+test "a refusal says why" {
+  expect "{TooLarge { max_positions: 5 }}" == "the table is larger than max_positions, which is 5"
+  expect "{OutOfBounds {}}" == "that's outside the grid"
 }
