@@ -66,7 +66,12 @@ pub fn Grid.line_count(self, axis: Axis) -> Size { @layout.line_count(axis) }
 pub fn Grid.has(self, position: Position) -> Bool { @layout.has(position) }
 
 // The area of the whole grid, or none if it has no positions.
-pub fn Grid.bounds(self) -> Area? { @layout.bounds() }
+pub fn Grid.bounds(self) -> Area? {
+  // The claims of `paste` and `cells` ask nothing about a grid that has no bounds.
+  claim every p: Position { @has(p) == (result is some(area) and area.has(p)) }
+
+  @layout.bounds()
+}
 
 // Whether all of an area is inside the grid.
 pub fn Grid.contains(self, area: Area) -> Bool { @layout.contains(area) }
