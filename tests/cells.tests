@@ -25,3 +25,10 @@ test "update edits a cell's content in place, from any of its positions" {
   expect picture_of(grid) == "a! < b / ^ ^ c"
   expect grid.update(Position(0, 3), (edit text) => text.clear()) fails OutOfBounds {}
 }
+
+test "update calls its closure once, or not at all outside the grid" {
+  var grid = grid_of("a < / ^ ^"), calls = 0
+  (row, expected) = each((1, 1), (2, 0))
+  grid.update(Position(row, 1), (edit _text) => { calls += 1 }) catch _ { expect row == 2 }
+  expect calls == expected
+}

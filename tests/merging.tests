@@ -39,6 +39,20 @@ test "merging one cell doesn't combine its content again" {
   expect picture_of(grid) == "a < b"
 }
 
+// A `combine` may have effects, such as asking the user, and a claim can't count a closure's calls.
+test "combine is called once if there are cells to join, and otherwise not at all" {
+  var grid = grid_of("a < b"), calls = 0
+  (right, expected) = each((2, 0), (3, 1), (4, 0))
+  _ = grid.merge(area(0, 0, 1, right), texts => {
+    calls += 1
+    texts.join("")
+  }) catch OutOfBounds(_) {
+    expect right == 4
+  }
+
+  expect calls == expected
+}
+
 data Clash {}
 
 test "a merge whose contents can't be combined changes nothing" {
@@ -48,6 +62,16 @@ test "a merge whose contents can't be combined changes nothing" {
   } else {
     ""
   }) fails Clash {}
+
+  expect picture_of(grid) == "a b"
+}
+
+test "an OutOfBounds from combine is passed on, though the selection is inside the grid" {
+  var grid = grid_of("a b"), other = grid_of("x")
+  expect grid.merge(area(0, 0, 1, 2), texts => {
+    other.set(Position(1, 0), texts[0])
+    texts[1]
+  }) fails OutOfBounds {}
 
   expect picture_of(grid) == "a b"
 }
