@@ -31,3 +31,31 @@ END
 
 stet release
 test "$(out/main)" = "[a][][a][][]"
+
+# This is how the README says to rule out panics for a type and closures of your own.
+cat > src/main.stet <<'END'
+import docs/mergegrid { Grid, Position }
+
+data Paragraph { text: Text = "", indent: F64 = 0.0 }
+
+fn edit_at(edit grid: Grid<Paragraph>, from: Position, to: Position) {
+  claim never panics
+
+  grid.update(from, (edit paragraph) => paragraph.text.add("a"))
+  grid.merge(grid.select(from, to), paragraphs => paragraphs.first() else Paragraph {})
+  grid.paste(to, grid.extract(grid.select(from, to)))
+  grid.split(from)
+  grid.delete(:rows, from.row)
+  grid.insert(:columns, to.column)
+  grid = Grid<Paragraph>.from_rows(grid.to_rows(), grid.blank, 100).0
+}
+
+fn main() {
+  var grid = Grid<Paragraph>.new(2, 2, Paragraph {})
+  edit_at(edit grid, Position(0, 0), Position(1, 1))
+  Console.print(grid.cells().map(cell => "[{cell.content.text}]").join(""))
+}
+END
+
+stet release
+test "$(out/main)" = "[][][a][][]"
