@@ -1,4 +1,5 @@
 import mergegrid { Grid, OutOfBounds, SpanningCell, TooLarge }
+import system
 import ./pictures { grid_of, picture_of }
 
 fn cell(content: Str, row_span: Int = 1, column_span: Int = 1) -> SpanningCell<Text> {
@@ -6,8 +7,11 @@ fn cell(content: Str, row_span: Int = 1, column_span: Int = 1) -> SpanningCell<T
 }
 
 // The grid's picture, and then a line for each repair.
-fn built(rows: [List<SpanningCell<Text>>]) -> List<Text> {
-  (grid, repairs) = Grid<Text>.from_rows(rows, ".")
+fn built(
+  rows: [List<SpanningCell<Text>>],
+  max_positions: Size = system.default_decode_limit,
+) -> List<Text> {
+  (grid, repairs) = Grid<Text>.from_rows(rows, ".", max_positions)
   [picture_of(grid)] + repairs.map(repair => "{repair}")
 }
 
@@ -25,12 +29,87 @@ test "gaps are filled with blank cells" {
   ]
 }
 
-test "a cell is narrowed to avoid one from above, however wide it was" {
-  span = each(2, Int.max_value())
-  expect built([[cell("a"), cell("b", 2), cell("c")], [cell("d", 1, span), cell("e")]]) == [
-    "a b c / d ^ e",
+test "a cell is narrowed to avoid one from above" {
+  expect built([[cell("a"), cell("b", 2), cell("c")], [cell("e", 1, 2), cell("f")]]) == [
+    "a b c / e ^ f",
+    "row 1, cell 0: changed its column span from 2 to 1, to avoid a cell from above",
+  ]
+}
+
+test "a cell after a narrowed one stays under its own heading" {
+  rows: List<List<SpanningCell<Text>>> = [
+    [cell("Item"), cell("Note", 2), cell("Qty"), cell("Price")],
+    [cell("Delivery", 1, 3), cell("12.50")],
+  ]
+
+  expect built(rows) == [
+    "Item Note Qty Price / Delivery ^ . 12.50",
+    "row 1, cell 0: changed its column span from 3 to 1, to avoid a cell from above",
+    "row 1: added 1 blank cell at column 2",
+  ]
+}
+
+test "a narrowed cell asks for its columns in each of its rows" {
+  rows: List<List<SpanningCell<Text>>> = [
+    [cell("a"), cell("b", 2), cell("c"), cell("d")],
+    [cell("e", 2, 3), cell("f")],
+    [cell("g")],
+  ]
+
+  expect built(rows) == [
+    "a b c d / e ^ . f / ^ . . g",
+    "row 1, cell 0: changed its column span from 3 to 1, to avoid a cell from above",
+    "row 1: added 1 blank cell at column 2",
+    "row 2: added 2 blank cells at column 1",
+  ]
+}
+
+test "a cell after a narrowed one still skips those from above" {
+  rows: List<List<SpanningCell<Text>>> = [
+    [cell("a"), cell("b", 2), cell("c"), cell("d", 2), cell("x")],
+    [cell("e", 1, 3), cell("f")],
+  ]
+
+  expect built(rows) == [
+    "a b c d x / e ^ . ^ f",
+    "row 1, cell 0: changed its column span from 3 to 1, to avoid a cell from above",
+    "row 1: added 1 blank cell at column 2",
+  ]
+}
+
+test "columns that were only asked for don't widen the grid, however many they are" {
+  span = Int.max_value()
+  limit = each(4, system.default_decode_limit)
+  expect built([[cell("a"), cell("b", 2)], [cell("e", 1, span)]], limit) == [
+    "a b / e ^",
     "row 1, cell 0: changed its column span from {span} to 1, to avoid a cell from above",
   ]
+}
+
+test "a cell after a narrowed one can widen the grid, and make it too large" {
+  rows: List<List<SpanningCell<Text>>> = [[cell("a"), cell("b", 2)], [cell("e", 1, 4), cell("f")]]
+  expect built(rows, 10) == [
+    "a b . . . / e ^ . . f",
+    "row 0: added 3 blank cells at column 2",
+    "row 1, cell 0: changed its column span from 4 to 1, to avoid a cell from above",
+    "row 1: added 2 blank cells at column 2",
+  ]
+
+  expect built(rows, 9) fails TooLarge { max_positions: 9 }
+}
+
+test "a cell after a narrowed one with a huge span is refused" {
+  var rows: List<List<SpanningCell<Text>>> = [
+    [cell("a"), cell("b", 2)],
+    [cell("e", 1, Int.max_value()), cell("f")],
+  ]
+
+  limit = each(1_000_000, system.default_decode_limit)
+  expect built(rows, limit) fails TooLarge { .. }
+
+  // It's refused even if the grid has a column to spare.
+  rows[0].push(cell("c"))
+  expect built(rows, limit) fails TooLarge { .. }
 }
 
 test "a cell ends at the last row" {
