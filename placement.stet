@@ -29,6 +29,7 @@ pub fn place<T: Owned>(rows: [List<SpanningCell<T>>], max_positions: Size) -> Pl
   }
 
   claim if succeeds { result.is_layout_of(rows) }
+  claim if succeeds { result.follows_html(rows) }
 
   // There's only one right answer, and it's refused only if it's too large.
   claim every other: Placement {
@@ -175,6 +176,44 @@ fn free_width(free_from: [Size], row: Size, wanted: Int) -> Int {
   require wanted >= 1
 
   free_from.first_items(wanted).find_where(first => first > row) else wanted
+}
+
+// Whether each cell begins in its own row, in the first column that no earlier cell asked for. This
+// doesn't look at the areas' sizes, so narrowing one cell can't move another.
+pub spec fn Placement.follows_html<T: Owned>(self, rows: [List<SpanningCell<T>>]) -> Bool {
+  @areas.size == rows.size and every row, areas in @areas {
+    areas.size == rows[row].size and every i, area in areas {
+      area.rows.start == row and every column in 0..=area.columns.start {
+        (is_asked(rows, @areas[..row], row, column)
+            or is_asked_by(rows[row], areas[..i], row, column))
+          == (column < area.columns.start)
+      }
+    }
+  }
+}
+
+// Whether a position was asked for by one of the cells that have an area in `placed`.
+pub spec fn is_asked<T: Owned>(
+  rows: [List<SpanningCell<T>>],
+  placed: [List<Area>],
+  row: Int,
+  column: Int,
+) -> Bool {
+  any r, areas in placed { r < rows.size and is_asked_by(rows[r], areas, row, column) }
+}
+
+// The same, for the cells that begin in one row. Each asks for both of its spans in full.
+pub spec fn is_asked_by<T: Owned>(
+  cells: [SpanningCell<T>],
+  areas: [Area],
+  row: Int,
+  column: Int,
+) -> Bool {
+  any i, area in areas {
+    i < cells.size
+      and area.rows.start <= row < area.rows.start + max(cells[i].row_span, 1)
+      and area.columns.start <= column < area.columns.start + max(cells[i].column_span, 1)
+  }
 }
 
 // Whether this is where the cells of these rows belong, with no more columns than they need.

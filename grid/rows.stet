@@ -29,6 +29,9 @@ pub fn Grid.from_rows(
     }
   }
 
+  // That area begins where HTML's rules begin the cell, so it stays under its own heading.
+  claim if succeeds { placement.place(rows, max_positions).follows_html(rows) }
+
   // Rows have just one right placement. They're refused only if that's too large.
   claim if succeeds {
     any wanted: Placement { wanted.is_layout_of(rows) }

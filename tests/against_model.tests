@@ -179,7 +179,9 @@ test "uneven rows are placed as the model places them, and every repair is liste
   var rng = random.new(seed)
   listed = List.filled_by(rng.below(7), row => {
     List.filled_by(rng.below(5), index => {
-      Listed { text: "{row},{index}", height: rng.below(6) - 1, width: rng.below(5) - 1 }
+      // A few are wide enough to ask for columns beyond several other cells, or beyond the grid.
+      width = if rng.below(8) == 0 { rng.below(12) } else { rng.below(5) - 1 }
+      Listed { text: "{row},{index}", height: rng.below(6) - 1, width }
     })
   })
 

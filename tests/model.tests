@@ -163,14 +163,22 @@ fn trimmed(tile: Tile, hole: Rect) -> List<Tile> {
 // A cell of uneven rows.
 pub data Listed { text: Text, height: Int, width: Int }
 
-// Gives each cell as much as it asks for of what's free. Returns the table, and each cell's place.
+// Begins each cell in the first column that no earlier one asked for, and gives it as much as it
+// asks for of what's free. Returns the table, and each cell's place.
 pub fn from_rows(rows: [List<Listed>]) -> (Model, List<List<Rect>>) {
-  var model = Model(rows.size, 0), places = List<List<Rect>>()
+  var model = Model(rows.size, 0), places = List<List<Rect>>(), asked = List<Rect>()
   for top, cells in rows {
     places.push([])
     for cell in cells {
       var left = 0
-      while model.tile_at(top, left) is not none { left += 1 }
+      while asked.any(earlier => earlier.contains(single(top, left))) { left += 1 }
+      asked.push(Rect {
+        top,
+        left,
+        bottom: top + max(cell.height, 1),
+        right: left + max(cell.width, 1),
+      })
+
       var rect = single(top, left)
       while rect.bottom < min(top + cell.height, rows.size) { rect.bottom += 1 }
       while rect.right < left + cell.width {
