@@ -9,6 +9,7 @@
 6. Building from uneven rows loses no cell, and tells me of every repair.
 7. An edit that's refused changes nothing.
 8. A grid that has rows comes back from `to_rows` and `from_rows` just as it was, with no repairs.
+9. An imported cell begins in the row and column where HTML's rules put it, once any span less than 1 has become 1.
 
 ## Other rules
 - A paste trims a merged cell that it covers partly, as a deleted row would, and the cell keeps its content.

@@ -1,5 +1,7 @@
 // Works out where the cells of uneven rows go.
 
+part proofs/placement
+
 import ./geometry { Area, Position, Span }
 
 // A cell as a document lists it, like HTML's <td>. It's only listed in the row where it begins.
@@ -17,8 +19,14 @@ TooLarge is Shown {
 // `areas` has an area for each cell, in the same shape as the rows that they came in.
 pub data Placement { areas: List<List<Area>>, column_count: Size }
 
-// Puts each cell in the first free column of its row. A cell is cut short where it would pass the
-// last row or run into one from a row above.
+// How far the last cell that covered a column goes.
+data Column {
+  free_from: Size = 0,  // The first row that it doesn't reach.
+  asked_end: u64 = 0,  // The column after all that it asked for, which may be too large for an Int.
+}
+
+// Begins each cell in the first column of its row that no earlier cell asked for. A cell is cut
+// short where it would pass the last row or run into one from a row above.
 pub fn place<T: Owned>(rows: [List<SpanningCell<T>>], max_positions: Size) -> Placement
     fails TooLarge {
   claim if succeeds {
@@ -38,30 +46,27 @@ pub fn place<T: Owned>(rows: [List<SpanningCell<T>>], max_positions: Size) -> Pl
     }
   }
 
-  // For each column, the first row that no cell has reached yet.
-  var free_from = List<Size>(), placed = List<List<Area>>()
-  for row, cells in rows {
-    invariant placed.size == row and rows.size * free_from.size <= max_positions
-    invariant is_orderly(placed, rows.size, free_from.size)
+  // This ends at the last column that a cell covers, however many more were asked for.
+  var columns = List<Column>(), placed = List<List<Area>>()
+  for row in 0..rows.size {
+    invariant placed.size == row and rows.size * columns.size <= max_positions
+    invariant is_orderly(placed, rows.size, columns.size)
     invariant every areas in placed {
-      every area in areas { is_taken(free_from, area) }
+      every area in areas { is_taken(columns, area) }
     }
 
-    invariant tracks(free_from, placed, row)
+    invariant tracks(columns, rows, placed, row)
     invariant every other: Placement {
       if other.is_layout_of(rows) { placed == other.areas[..row] }
     }
 
-    invariant every r in 0..row {
-      is_row_of(placed[r], rows[r], Span(r, rows.size), placed[..r])
+    invariant every r in 0..row { is_row_of(placed[r], rows, r, placed[..r]) }
+
+    invariant columns.size == 0 or any areas in placed {
+      any area in areas { area.columns.end == columns.size }
     }
 
-    invariant free_from.size == 0 or any areas in placed {
-      any area in areas { area.columns.end == free_from.size }
-    }
-
-    areas =
-      place_row(cells, Span(row, rows.size), max_positions, edit free_from, proof_only(placed))
+    areas = place_row(rows, row, max_positions, edit columns, proof_only(placed))
 
     // A cell from above that has one of this row's new columns has ended.
     prove every earlier in placed {
@@ -78,104 +83,152 @@ pub fn place<T: Owned>(rows: [List<SpanningCell<T>>], max_positions: Size) -> Pl
     placed.push(areas)
   }
 
-  Placement { areas: placed, column_count: free_from.size }
+  placement = Placement { areas: placed, column_count: columns.size }
+  proof layout_follows_html(placement, rows)
+  placement
 }
 
-// Places the cells of the first of `rows_left`.
+// Places the cells that begin in one row.
 fn place_row<T: Owned>(
-  cells: [SpanningCell<T>],
-  rows_left: Span,
+  rows: [List<SpanningCell<T>>],
+  row: Size,
   max_positions: Size,
-  edit free_from: List<Size>,
+  edit columns: List<Column>,
   above: ProofOnly<List<List<Area>>>,
 ) -> List<Area> fails TooLarge {
-  proved require tracks(free_from, above, rows_left.start)
-  spec before = old free_from
+  require row < rows.size
+  proved require above.size == row and tracks(columns, rows, above, row)
+  spec before = old columns
   claim if succeeds {
-    result.size == cells.size and is_row_placed(result, rows_left, before, free_from)
+    result.size == rows[row].size and is_row_placed(result, Span(row, rows.size), before, columns)
   }
 
-  claim if succeeds { is_row_of(result, cells, rows_left, above) }
-  claim if succeeds { tracks(free_from, above + [result], rows_left.start + 1) }
+  claim if succeeds { is_row_of(result, rows, row, above) }
+  claim if succeeds { tracks(columns, rows, above + [result], row + 1) }
   claim if succeeds {
-    free_from.size == before.size or any area in result { area.columns.end == free_from.size }
+    columns.size == before.size or any area in result { area.columns.end == columns.size }
   }
 
   claim every other: List<Area> {
-    if is_row_of(other, cells, rows_left, above) {
+    if is_row_of(other, rows, row, above) {
       if succeeds {
         result == other
       } else {
-        any area in other { rows_left.end * area.columns.end > max_positions }
+        any area in other { rows.size * area.columns.end > max_positions }
       }
     }
   }
 
-  claim if rows_left.end * before.size <= max_positions {
-    rows_left.end * free_from.size <= max_positions
-  }
+  claim if rows.size * before.size <= max_positions { rows.size * columns.size <= max_positions }
 
-  row = rows_left.start
-  max_columns = max_positions / rows_left.end
-  var areas = List<Area>(), column = 0
-  for done, cell in cells {
-    invariant areas.size == done and column == end_of(areas, done)
-    invariant free_from.size == max(before.size, column)
-    invariant every c in column..free_from.size { free_from[c] == before[c] }
+  max_columns = max_positions / rows.size
+
+  // Where the previous cell ends, and where it would if it had all that it asked for.
+  var areas = List<Area>(), end = 0, asked_end: u64 = 0
+  for done, cell in rows[row] {
+    invariant areas.size == done and end == end_of(areas, done)
+    invariant end <= asked_end and asked_end == asked_end_of(rows[row], areas, done)
+    invariant columns.size == max(before.size, end)
+    invariant every c in end..columns.size { columns[c] == before[c] }
+    invariant every c, column in columns { column.free_from == 0 or c < column.asked_end }
+    invariant every c, column in before {
+      if c < end and column.free_from > row { column.asked_end <= asked_end }
+    }
 
     // The list marks what the rows above took, and what this row has taken so far.
     invariant every p: Position {
       if p.row >= row {
-        is_reached(free_from, p) == (is_reached(before, p) or any area in areas { area.has(p) })
+        is_reached(columns, p) == (is_reached(before, p) or any area in areas { area.has(p) })
       }
+    }
+
+    // It does the same for what they asked for.
+    invariant every p: Position {
+      if row <= p.row < rows.size {
+        is_reserved(columns, p)
+          == (is_reserved(before, p) or is_asked_by(rows[row], areas, p.row, p.column))
+      }
+    }
+
+    invariant every i in 0..done {
+      is_area_of(areas[i], rows[row][i], rows, row, asked_end_of(rows[row], areas, i), above)
     }
 
     invariant every other: List<Area> {
-      if is_row_of(other, cells, rows_left, above) { areas == other[..done] }
+      if is_row_of(other, rows, row, above) { areas == other[..done] }
     }
 
-    spec from = column
-    while column < free_from.size and free_from[column] > row {
-      invariant from <= column <= free_from.size and every c in from..column { free_from[c] > row }
-
-      column += 1
+    spec from = asked_end
+    unasked = first_unasked(columns, row, end, asked_end)
+    prove every column in from..=unasked {
+      if column <= Size.largest() { is_asked(rows, above, row, column) == (column < unasked) }
+    } by {
+      if column <= Size.largest() {
+        prove is_reserved(before, Position(row, Int(column))) == (column < unasked)
+      }
     }
 
-    width = free_width(free_from[column..], row, max(cell.column_span, 1))
+    prove every other: List<Area> {
+      if is_row_of(other, rows, row, above) { other[done].columns.start == unasked }
+    }
+
+    start = Size.of(unasked) else fail TooLarge { max_positions }
+    wanted = max(cell.column_span, 1)
+    width = free_width(columns[min(start, columns.size)..], row, wanted)
 
     // Any right answer has this same area next.
     prove every other: List<Area> {
-      if is_row_of(other, cells, rows_left, above) {
-        other[done].columns.start == column and other[done].columns.end == column + width
-      }
+      if is_row_of(other, rows, row, above) { other[done].columns.end == start + width }
     } by {
-      if is_row_of(other, cells, rows_left, above) {
-        spec span = other[done].columns
-        prove is_area_of(other[done], cell, rows_left, from, above)
-        prove not covers(above, Position(row, column))
-          and not covers(above, Position(row, span.start))
-        prove span.start == column
-        prove width == max(cell.column_span, 1) or covers(above, Position(row, column + width))
+      if is_row_of(other, rows, row, above) {
+        prove is_area_of(other[done], cell, rows, row, from, above)
+        prove width == wanted or covers(above, Position(row, start + width))
       }
     }
 
-    if width > max_columns - column { fail TooLarge { max_positions } }
-    bottom = row + cell.row_span.clamp(1, rows_left.size())
-    free_from.grow_to(column + width, 0)
-    free_from[column..column + width].fill(bottom)
-    areas.push(Area(Span(row, bottom), Span(column, column + width)))
-    column += width
+    if width > max_columns - start { fail TooLarge { max_positions } }
+    bottom = row + cell.row_span.clamp(1, rows.size - row)
+    end = start + width
+    asked_end = unasked + u64(wanted)
+    columns.grow_to(end, Column {})
+    columns[start..end].fill(Column { free_from: bottom, asked_end })
+    areas.push(Area(Span(row, bottom), Span(start, end)))
+    prove is_area_of(areas[done], cell, rows, row, from, above)
   }
 
   areas
 }
 
+// The first column, at or after `from`, that no cell from above asked for. The search starts back
+// at `next`, where the previous cell really ends, since a cell from above that's between the two
+// may have asked for columns beyond `from`.
+fn first_unasked(columns: [Column], row: Size, next: Size, from: u64) -> u64 {
+  claim from <= result
+  claim every c in next..columns.size {
+    if c <= result and columns[c].free_from > row { columns[c].asked_end <= result }
+  }
+
+  claim every skipped in from..result {
+    any c in next..columns.size {
+      c <= skipped < columns[c].asked_end and columns[c].free_from > row
+    }
+  }
+
+  var first = from
+  for c in next..columns.size {
+    if c > first { break }
+    if columns[c].free_from > row { first = max(first, columns[c].asked_end) }
+  }
+
+  first
+}
+
 // How many of these columns a cell can have. Those past the end of the list are all free. A cell
 // from above that's in the way of a lower row is in the way of this one too, so one row is enough.
-fn free_width(free_from: [Size], row: Size, wanted: Int) -> Int {
+fn free_width(columns: [Column], row: Size, wanted: Int) -> Int {
   require wanted >= 1
 
-  free_from.first_items(wanted).find_where(first => first > row) else wanted
+  columns.first_items(wanted).find_where(column => column.free_from > row) else wanted
 }
 
 // Whether each cell begins in its own row, in the first column that no earlier cell asked for. This
@@ -219,9 +272,7 @@ pub spec fn is_asked_by<T: Owned>(
 // Whether this is where the cells of these rows belong, with no more columns than they need.
 pub spec fn Placement.is_layout_of<T: Owned>(self, rows: [List<SpanningCell<T>>]) -> Bool {
   @areas.size == rows.size
-    and (every row, areas in @areas {
-      is_row_of(areas, rows[row], Span(row, rows.size), @areas[..row])
-    })
+    and (every row, areas in @areas { is_row_of(areas, rows, row, @areas[..row]) })
     and (every areas in @areas {
       every area in areas { area.columns.end <= @column_count }
     })
@@ -230,35 +281,43 @@ pub spec fn Placement.is_layout_of<T: Owned>(self, rows: [List<SpanningCell<T>>]
     })
 }
 
-// Whether this is where the cells of the first of `rows_left` belong, under the areas of `above`.
+// Whether this is where the cells that begin in a row belong, under the areas of `above`.
 pub spec fn is_row_of<T: Owned>(
   areas: [Area],
-  cells: [SpanningCell<T>],
-  rows_left: Span,
+  rows: [List<SpanningCell<T>>],
+  row: Int,
   above: [List<Area>],
 ) -> Bool {
-  areas.size == cells.size and every i in 0..areas.size {
-    is_area_of(areas[i], cells[i], rows_left, end_of(areas, i), above)
+  0 <= row < rows.size and areas.size == rows[row].size and every i in 0..areas.size {
+    is_area_of(areas[i], rows[row][i], rows, row, asked_end_of(rows[row], areas, i), above)
   }
 }
 
-// Whether an area starts at the first free column at or after `from`, and is as large as its cell
-// asks, but for the last row and any cell from above that's in its way.
+// Whether an area starts at the first column at or after `from` that no cell from above asked for,
+// and is as large as its cell asks, but for the last row and any cell from above that's in its way.
 pub spec fn is_area_of<T: Owned>(
   area: Area,
   cell: SpanningCell<T>,
-  rows_left: Span,
+  rows: [List<SpanningCell<T>>],
+  row: Int,
   from: Int,
   above: [List<Area>],
 ) -> Bool {
-  row = rows_left.start
   Span { start, end } = area.columns
   wanted = max(cell.column_span, 1)
   area.rows.start == row
-    and area.rows.size() == min(max(cell.row_span, 1), rows_left.size())
+    and area.rows.size() == min(max(cell.row_span, 1), rows.size - row)
     and from <= start
-    and (every column in from..end { covers(above, Position(row, column)) == (column < start) })
-    and (end - start == wanted or (end - start < wanted and covers(above, Position(row, end))))
+    and (every column in from..=start { is_asked(rows, above, row, column) == (column < start) })
+    and (every column in start..end { not covers(above, Position(area.rows.start, column)) })
+    and (end - start == wanted
+      or (end - start < wanted and covers(above, Position(area.rows.start, end))))
+}
+
+// The column after all that the first `count` cells of a row asked for.
+pub spec fn asked_end_of<T: Owned>(cells: [SpanningCell<T>], areas: [Area], count: Int) -> Int {
+  if not (0 < count <= min(cells.size, areas.size)) { return 0 }
+  areas[count - 1].columns.start + max(cells[count - 1].column_span, 1)
 }
 
 // The column after the first `count` areas of a row.
@@ -272,15 +331,34 @@ pub spec fn covers(placed: [List<Area>], p: Position) -> Bool {
   }
 }
 
-// Whether `free_from` says just which positions are covered, from this row down.
-pub spec fn tracks(free_from: [Size], placed: [List<Area>], row: Int) -> Bool {
-  every p: Position {
-    if p.row >= row { is_reached(free_from, p) == covers(placed, p) }
-  }
+// Whether the columns say just which positions are covered, and which were asked for, from this row
+// down.
+spec fn tracks<T: Owned>(
+  columns: [Column],
+  rows: [List<SpanningCell<T>>],
+  placed: [List<Area>],
+  row: Int,
+) -> Bool {
+  (every c, column in columns { column.free_from == 0 or c < column.asked_end })
+    and (every p: Position {
+      if p.row >= row { is_reached(columns, p) == covers(placed, p) }
+    })
+    and every p: Position {
+      if row <= p.row < rows.size {
+        is_reserved(columns, p) == is_asked(rows, placed, p.row, p.column)
+      }
+    }
 }
 
-pub spec fn is_reached(free_from: [Size], p: Position) -> Bool {
-  0 <= p.column < free_from.size and p.row < free_from[p.column]
+spec fn is_reached(columns: [Column], p: Position) -> Bool {
+  0 <= p.column < columns.size and p.row < columns[p.column].free_from
+}
+
+// Whether a cell that reaches a position's row asked for its column.
+spec fn is_reserved(columns: [Column], p: Position) -> Bool {
+  any c, column in columns {
+    p.row < column.free_from and c <= p.column < column.asked_end
+  }
 }
 
 // Whether each area begins in its own row and fits in the grid, and no two overlap.
@@ -304,22 +382,22 @@ pub spec fn is_in_order(areas: [Area]) -> Bool {
   }
 }
 
-spec fn is_taken(free_from: [Size], area: Area) -> Bool {
-  area.columns.end <= free_from.size
-    and every column in area.columns.start..area.columns.end { free_from[column] >= area.rows.end }
+spec fn is_taken(columns: [Column], area: Area) -> Bool {
+  area.columns.end <= columns.size
+    and every c in area.columns.start..area.columns.end { columns[c].free_from >= area.rows.end }
 }
 
 // Whether a row's areas took only columns that were free before, and are marked as taken after.
-spec fn is_row_placed(areas: [Area], rows_left: Span, before: [Size], after: [Size]) -> Bool {
+spec fn is_row_placed(areas: [Area], rows_left: Span, before: [Column], after: [Column]) -> Bool {
   after.size >= before.size
-    and (every column, first in before { after[column] >= first })
+    and (every c, column in before { after[c].free_from >= column.free_from })
     and is_in_order(areas)
     and every area in areas {
       area.rows.start == rows_left.start
         and area.rows.end <= rows_left.end
         and is_taken(after, area)
         and every column in 0..before.size {
-          if area.columns.has(column) { before[column] <= rows_left.start }
+          if area.columns.has(column) { before[column].free_from <= rows_left.start }
         }
     }
 }

@@ -1,7 +1,7 @@
 // Lists how a grid differs from the rows that it was built from.
 
 import ./geometry { Area, Axis, Position, Span }
-import ./placement { Placement, SpanningCell, covers, is_reached, tracks }
+import ./placement { Placement, SpanningCell, covers }
 
 // A span that was changed. The cell is rows[row][index] of the rows that were passed in.
 pub data Resize { row: Size, index: Size, axis: Axis, from: Int, to: Size }
@@ -270,4 +270,15 @@ spec fn is_free_run(free_from: [Size], row: Int, run: Span) -> Bool {
     and (every column in run.start..run.end { free_from[column] <= row })
     and (run.start == 0 or free_from[run.start - 1] > row)
     and (run.end == free_from.size or free_from[run.end] > row)
+}
+
+// Whether `free_from` says just which positions are covered, from this row down.
+spec fn tracks(free_from: [Size], placed: [List<Area>], row: Int) -> Bool {
+  every p: Position {
+    if p.row >= row { is_reached(free_from, p) == covers(placed, p) }
+  }
+}
+
+spec fn is_reached(free_from: [Size], p: Position) -> Bool {
+  0 <= p.column < free_from.size and p.row < free_from[p.column]
 }

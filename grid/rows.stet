@@ -7,8 +7,8 @@ pub type Repair = repairs.Repair
 pub type Resize = repairs.Resize
 pub type TooLarge = placement.TooLarge
 
-// Builds a grid from rows that may be uneven, and lists the repairs that it made. Each cell goes in
-// the first free column of its row, and none is dropped.
+// Builds a grid from rows that may be uneven, and lists the repairs that it made. Each cell begins
+// in the first column of its row that no earlier cell asked for, as in HTML, and none is dropped.
 //
 // A few cells with huge spans can ask for any amount of memory, so pass `max_positions` if the
 // rows come from a document that you don't trust.

@@ -47,14 +47,22 @@ proof fn saved_rows_are_placed_as_they_were<T: Owned + Copy>(
   claim placed.is_layout_of(rows)
 
   prove every row, areas in placed.areas {
-    placement.is_row_of(areas, rows[row], Span(row, rows.size), placed.areas[..row])
+    placement.is_row_of(areas, rows, row, placed.areas[..row])
   } by {
     covered_from_above(grid.layout, placed.areas, row)
+
+    // No saved cell is narrowed, so the positions that were asked for are those that are covered.
+    prove every column in 0..grid.column_count() {
+      placement.is_asked(rows, placed.areas[..row], row, column)
+        == placement.covers(placed.areas[..row], Position(row, column))
+    }
+
     prove every i in 0..areas.size {
       placement.is_area_of(
         areas[i],
         rows[row][i],
-        Span(row, rows.size),
+        rows,
+        row,
         placement.end_of(areas, i),
         placed.areas[..row],
       )
