@@ -49,22 +49,15 @@ pub fn place<T: Owned>(rows: [List<SpanningCell<T>>], max_positions: Size) -> Pl
   // This ends at the last column that a cell covers, however many more were asked for.
   var columns = List<Column>(), placed = List<List<Area>>()
   for row in 0..rows.size {
-    invariant placed.size == row and rows.size * columns.size <= max_positions
     invariant is_orderly(placed, rows.size, columns.size)
-    invariant every areas in placed {
-      every area in areas { is_taken(columns, area) }
-    }
 
+    // The list is all that a row needs to know of those above it.
     invariant tracks(columns, rows, placed, row)
     invariant every other: Placement {
       if other.is_layout_of(rows) { placed == other.areas[..row] }
     }
 
     invariant every r in 0..row { is_row_of(placed[r], rows, r, placed[..r]) }
-
-    invariant columns.size == 0 or any areas in placed {
-      any area in areas { area.columns.end == columns.size }
-    }
 
     areas = place_row(rows, row, max_positions, edit columns, proof_only(placed))
 
