@@ -77,10 +77,44 @@ fn edit_bricks(row_count: Size, column_count: Size) {
   if total(grid) != cell_count { fail WrongAnswer { step: "split" } }
 }
 
+fn spanning(row_span: Int, column_span: Int) -> SpanningCell<Int> {
+  SpanningCell<Int> { content: 1, row_span, column_span }
+}
+
+// Whether the rows make a grid of exactly a million positions, with all of their cells in it.
+fn fills_a_million(rows: [List<SpanningCell<Int>>]) -> Bool {
+  (grid, _) = Grid<Int>.from_rows(rows, 0, max_positions: 1_000_000)
+  grid.row_count() * grid.column_count() == 1_000_000
+    and total(grid) == rows.sum(cells => cells.size)
+}
+
+fn import_overlaps() {
+  Console.print("Tables whose cells overlap")
+  widest = Int.max_value()
+
+  var tall: List<List<SpanningCell<Int>>> = List.filled(500_000, [spanning(1, widest)])
+  tall[0] = [spanning(1, 1), spanning(tall.size, 1)]
+  timed("each row asks for every column", () => fills_a_million(tall))
+
+  // Each cell of the second row is narrowed, and the next one begins beyond two from above.
+  var wide: List<List<SpanningCell<Int>>> = [[], List.filled(125_000, spanning(1, 4))]
+  for i in 0..500_000 { wide[0].push(spanning(1 + i % 2, 1)) }
+  timed("a long row of narrowed cells", () => fills_a_million(wide))
+
+  // Each step is narrowed by the one before, and goes on asking for every column to the last row.
+  stairs = List.filled_by(1000, row => {
+    List.filled(999 - row, spanning(1, 1))
+      + [spanning(1000 - row, if row == 0 { 1 } else { widest })]
+  })
+
+  timed("stairs of tall narrowed cells", () => fills_a_million(stairs))
+}
+
 fn main() {
   edit_bricks(1000, 1000)
   edit_bricks(2, 500_000)
   edit_bricks(250_000, 4)
+  import_overlaps()
 
   Console.print("A cell that's typed into")
   timed("append 1,000,000 letters", () => {
