@@ -167,7 +167,7 @@ fn place_row<T: Owned>(
 
     start = Size.of(unasked) else fail TooLarge { max_positions }
     wanted = max(cell.column_span, 1)
-    width = free_width(columns[min(start, columns.size)..], row, wanted)
+    width = free_width(columns, row, start, wanted)
 
     // Any right answer has this same area next.
     prove every other: List<Area> {
@@ -184,7 +184,9 @@ fn place_row<T: Owned>(
     end = start + width
     asked_end = unasked + u64(wanted)
     columns.grow_to(end, Column {})
-    columns[start..end].fill(Column { free_from: bottom, asked_end })
+
+    // Most cells have one column, and for those a loop is quicker than `fill`.
+    for edit column in columns[start..end] { column = Column { free_from: bottom, asked_end } }
     areas.push(Area(Span(row, bottom), Span(start, end)))
     prove is_area_of(areas[done], cell, rows, row, from, above)
   }
@@ -216,12 +218,21 @@ fn first_unasked(columns: [Column], row: Size, next: Size, from: u64) -> u64 {
   first
 }
 
-// How many of these columns a cell can have. Those past the end of the list are all free. A cell
-// from above that's in the way of a lower row is in the way of this one too, so one row is enough.
-fn free_width(columns: [Column], row: Size, wanted: Int) -> Int {
+// How many columns a cell can have, given that the one at `start` is free. So are those past the
+// end of the list. A cell from above that's in the way of a lower row is in the way of this one
+// too, so one row is enough.
+fn free_width(columns: [Column], row: Size, start: Size, wanted: Int) -> Int {
   require wanted >= 1
+  claim 1 <= result <= wanted
+  claim every c in start + 1..min(start + result, columns.size) { columns[c].free_from <= row }
+  claim result == wanted
+    or (start + result < columns.size and columns[start + result].free_from > row)
 
-  columns.first_items(wanted).find_where(column => column.free_from > row) else wanted
+  for width in 1..min(wanted, columns.size - start) {
+    if columns[start + width].free_from > row { return width }
+  }
+
+  wanted
 }
 
 // Whether each cell begins in its own row, in the first column that no earlier cell asked for. This
