@@ -183,10 +183,25 @@ fn place_row<T: Owned>(
     bottom = row + cell.row_span.clamp(1, rows.size - row)
     end = start + width
     asked_end = unasked + u64(wanted)
+    spec unmarked = columns
     columns.grow_to(end, Column {})
 
     // Most cells have one column, and for those a loop is quicker than `fill`.
     for edit column in columns[start..end] { column = Column { free_from: bottom, asked_end } }
+
+    // Those columns were free, so no cell that still asks for anything has been forgotten.
+    prove every p: Position {
+      if p.row >= row {
+        is_reserved(columns, p)
+          == (is_reserved(unmarked, p) or (p.row < bottom and start <= p.column < asked_end))
+      }
+    } by {
+      prove columns[start] == Column { free_from: bottom, asked_end }
+      prove every c, column in unmarked {
+        if column.free_from > row { columns[c] == column }
+      }
+    }
+
     areas.push(Area(Span(row, bottom), Span(start, end)))
     prove is_area_of(areas[done], cell, rows, row, from, above)
   }

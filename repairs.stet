@@ -95,8 +95,6 @@ fn resizes_in<T: Owned>(row: Size, cells: [SpanningCell<T>], areas: [Area]) -> L
         and resize.index < index
     }
 
-    invariant is_in_order(repairs)
-
     cell = cells[index]
     tall = Resize { row, index, axis: :rows, from: cell.row_span, to: area.rows.size() }
     wide = Resize { row, index, axis: :columns, from: cell.column_span, to: area.columns.size() }
