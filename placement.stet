@@ -183,30 +183,52 @@ fn place_row<T: Owned>(
     bottom = row + cell.row_span.clamp(1, rows.size - row)
     end = start + width
     asked_end = unasked + u64(wanted)
-    spec unmarked = columns
-    columns.grow_to(end, Column {})
-
-    // Most cells have one column, and for those a loop is quicker than `fill`.
-    for edit column in columns[start..end] { column = Column { free_from: bottom, asked_end } }
-
-    // Those columns were free, so no cell that still asks for anything has been forgotten.
-    prove every p: Position {
-      if p.row >= row {
-        is_reserved(columns, p)
-          == (is_reserved(unmarked, p) or (p.row < bottom and start <= p.column < asked_end))
-      }
-    } by {
-      prove columns[start] == Column { free_from: bottom, asked_end }
-      prove every c, column in unmarked {
-        if column.free_from > row { columns[c] == column }
-      }
-    }
-
-    areas.push(Area(Span(row, bottom), Span(start, end)))
+    placed = Area(Span(row, bottom), Span(start, end))
+    mark(edit columns, placed, asked_end)
+    areas.push(placed)
     prove is_area_of(areas[done], cell, rows, row, from, above)
   }
 
   areas
+}
+
+// Records a new cell in the columns that it covers.
+fn mark(edit columns: List<Column>, area: Area, asked_end: u64) {
+  spec before = old columns
+  proved require every c, column in columns {
+    if area.columns.has(c) { column.free_from <= area.rows.start }
+  }
+
+  proved require area.columns.end <= asked_end
+  claim columns.size == max(before.size, area.columns.end)
+  claim every c, column in columns {
+    if area.columns.has(c) {
+      column == Column { free_from: area.rows.end, asked_end }
+    } else {
+      column == if c < before.size { before[c] } else { Column {} }
+    }
+  }
+
+  // Those columns were free, so no cell that still asks for anything is forgotten.
+  claim every p: Position {
+    if p.row >= area.rows.start {
+      is_reached(columns, p) == (is_reached(before, p) or area.has(p))
+        and is_reserved(columns, p)
+          == (is_reserved(before, p)
+            or (p.row < area.rows.end and area.columns.start <= p.column < asked_end))
+    }
+  }
+
+  Span { start, end } = area.columns
+  columns.grow_to(end, Column {})
+
+  // Most cells have one column, and for those a loop is quicker than `fill`.
+  for edit column in columns[start..end] { column = Column { free_from: area.rows.end, asked_end } }
+
+  prove columns[start].asked_end == asked_end and columns[start].free_from == area.rows.end
+  prove every c, column in before {
+    if column.free_from > area.rows.start { columns[c] == column }
+  }
 }
 
 // The first column, at or after `from`, that no cell from above asked for. The search starts back
