@@ -174,7 +174,6 @@ fn place_row<T: Owned>(
       if is_row_of(other, rows, row, above) { other[done].columns.end == start + width }
     } by {
       if is_row_of(other, rows, row, above) {
-        prove is_area_of(other[done], cell, rows, row, from, above)
         prove width == wanted or covers(above, Position(row, start + width))
       }
     }
@@ -186,7 +185,6 @@ fn place_row<T: Owned>(
     placed = Area(Span(row, bottom), Span(start, end))
     mark(edit columns, placed, asked_end)
     areas.push(placed)
-    prove is_area_of(areas[done], cell, rows, row, from, above)
   }
 
   areas
@@ -224,11 +222,6 @@ fn mark(edit columns: List<Column>, area: Area, asked_end: u64) {
 
   // Most cells have one column, and for those a loop is quicker than `fill`.
   for edit column in columns[start..end] { column = Column { free_from: area.rows.end, asked_end } }
-
-  prove columns[start].asked_end == asked_end and columns[start].free_from == area.rows.end
-  prove every c, column in before {
-    if column.free_from > area.rows.start { columns[c] == column }
-  }
 }
 
 // The first column, at or after `from`, that no cell from above asked for. The search starts back
