@@ -7,9 +7,11 @@
 4. A merge hands me the content of every cell that it joins, once each, in reading order. Merging and splitting leave the other cells alone.
 5. A pasted table arrives exactly as it was, and only the cells that it covers completely are lost.
 6. Building from uneven rows loses no cell, and tells me of every repair.
-7. An edit that's refused changes nothing.
+7. An edit that's refused changes nothing. That includes a move or a sort.
 8. A grid that has rows comes back from `to_rows` and `from_rows` just as it was, with no repairs.
 9. An imported cell begins in the row and column where HTML's rules put it, once any span less than 1 has become 1.
+10. Moving and sorting only reorder whole lines: every position takes its content along, and shares a cell with exactly the same others as before.
+11. A move is refused only if it's outside the grid or would tear a cell, and the drop places are exactly those that succeed.
 
 ## Other rules
 - A paste trims a merged cell that it covers partly, as a deleted row would, and the cell keeps its content.
@@ -23,3 +25,7 @@
 - Pasting a table with no positions, inserting or deleting 0 lines, merging one cell and splitting a single position all change nothing. Such a merge doesn't call `combine`.
 - An arrow key keeps the cursor's own row or column as it crosses a merged cell. Neither arrows nor Tab wrap around the grid.
 - Repairs are listed row by row, with a row's resized cells before its gaps, each from left to right. A cell's row span comes before its column span. A run of blank cells in one row is one repair.
+- A run of no lines may start one past the last line. Every place is a drop place for it. Sorting it makes no key and returns no lines, but its key line still has to be in the grid.
+- A grid with no columns has no cells to tear, so its rows move freely. They can't be sorted, since it has no column to sort by. The same goes the other way round.
+- A sort makes a key for every line of the run, even where it turns out that nothing can move. A cell that covers several of those lines is asked once for each.
+- A key that is or contains a NaN has no place in any order, so it counts as absent.
