@@ -7,6 +7,10 @@ part proofs/geometry
 
 pub type Axis = rows | columns
 
+pub fn Axis.other(self) -> Axis {
+  if self is :rows { :columns } else { :rows }
+}
+
 pub data Position { row: Int, column: Int }
 
 pub fn Position.new(row: Int, column: Int) -> Position { Position { row, column } }
@@ -49,6 +53,9 @@ pub fn Span.has(self, line: Int) -> Bool { @start <= line < @end }
 pub fn Span.contains(self, other: Span) -> Bool { @start <= other.start and other.end <= @end }
 
 pub fn Span.overlaps(self, other: Span) -> Bool { @start < other.end and other.start < @end }
+
+// Whether it has the lines on both sides of an edge. Edge n is the one just before line n.
+pub fn Span.crosses(self, edge: Int) -> Bool { @start < edge < @end }
 
 // The smallest span that contains both.
 pub fn Span.hull(self, other: Span) -> Span { Span(min(@start, other.start), max(@end, other.end)) }

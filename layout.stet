@@ -7,6 +7,7 @@ part proofs/layout
 
 import ./geometry { Area, Axis, Position, Span, skip_lines }
 import ./matrix { fill, fill_by }
+import ./permutation { Permutation }
 
 // Each position records the whole extent of its cell, so a lookup never has to search. The two
 // halves of that extent are kept apart, as mirror images, so that code which is written for columns
@@ -360,6 +361,51 @@ fn delete_spans(edit line: List<Span>, deleted: Span) {
   first = line[deleted.start].start
   line.remove_range(deleted.start, deleted.end)
   for edit span in line[first..] { span = span.after_delete(deleted) }
+}
+
+// The first cell, in reading order, that crosses one of some edges and doesn't cover all of
+// `lines`.
+pub fn Layout.first_torn(self, axis: Axis, lines: Span, edges: [Size]) -> Area? {
+  var first: Area? = none
+  for edge in edges {
+    if edge >= @line_count(axis) { continue }
+    for across in 0..@line_count(axis.other()) {
+      area = @area_at(Position(across, across).with_line(axis, edge))
+      if not area.lines(axis).crosses(edge) or area.lines(axis).contains(lines) { continue }
+      if first is some(found) and found.top_left().is_before(area.top_left()) { continue }
+      first = area
+    }
+  }
+
+  first
+}
+
+// Puts lines in a new order, which has to keep each cell's lines next to each other.
+pub fn Layout.reorder(edit self, axis: Axis, order: Permutation) {
+  if axis is :rows { @transpose() }
+  @reorder_columns(order)
+  if axis is :rows { @transpose() }
+}
+
+fn Layout.reorder_columns(edit self, order: Permutation) {
+  order.apply(edit @row_spans)
+  for edit row in @column_spans { reorder_spans(edit row, order) }
+}
+
+fn reorder_spans(edit line: List<Span>, order: Permutation) {
+  Span { start, end } = order.lines
+
+  // A cell that covers the whole run stays where it is. Any other one is all inside it.
+  if line[start].contains(order.lines) { return }
+  old_spans = copy line[start..end]
+  var first = start
+  while first < end {
+    cell = old_spans[order.source(first) - start]
+    var next = first + 1
+    while next < end and cell.has(order.source(next)) { next += 1 }
+    line[first..next].fill(Span(first, next))
+    first = next
+  }
 }
 
 // Returns the layout of just one area.

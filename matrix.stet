@@ -1,6 +1,7 @@
 // Edits to a list of lists, which both a grid's layout and its contents are kept in.
 
 import ./geometry { Axis, Span }
+import ./permutation { Permutation }
 
 // Sets the items at `inner` in each of the lists at `outer`.
 pub fn fill<T: Owned + Copy>(edit lists: List<List<T>>, outer: Span, inner: Span, item: T) {
@@ -97,5 +98,13 @@ pub fn delete<T: Owned>(edit rows: List<List<T>>, axis: Axis, lines: Span) {
   match axis {
     :rows => rows.remove_range(lines.start, lines.end)
     :columns => for edit row in rows { row.remove_range(lines.start, lines.end) }
+  }
+}
+
+// Puts lines in a new order. The lists are rows.
+pub fn reorder<T: Owned>(edit rows: List<List<T>>, axis: Axis, order: Permutation) {
+  match axis {
+    :rows => order.apply(edit rows)
+    :columns => for edit row in rows { order.apply(edit row) }
   }
 }

@@ -3,12 +3,13 @@
 
 pub module
 
-part grid/merging, grid/lines, grid/pasting, grid/moving, grid/rows, proofs/saving
+part grid/merging, grid/lines, grid/pasting, grid/moving, grid/rows, grid/reordering, proofs/saving
 
 import system
 import ./geometry { skip_lines }
 import ./layout { Layout }
 import ./matrix
+import ./permutation { Permutation }
 import ./placement { Placement }
 import ./repairs
 

@@ -1,6 +1,8 @@
 // Makes the same edits to a grid and to the model, and compares them after each one.
 
-import mergegrid { Area, Cell, Grid, Position, Repair, Resize, Span, SpanningCell }
+import mergegrid {
+  Area, Axis, Cell, Grid, OutOfBounds, Position, Repair, Resize, Span, SpanningCell, WouldTear,
+}
 import random
 import ./model { Rect, Listed, Model, Tile, from_rows, single }
 
@@ -144,6 +146,88 @@ test "a grid agrees with a plain list of rectangles" (seed: u64) {
     selection = grid.select(from, to)
     grid.paste(selection.top_left(), grid.extract(selection))
     expect_same(grid, model)
+  }
+}
+
+// A table with cells of any size, which are mostly long along one axis. Its model is transposed if
+// that's :columns, so that the model only has to reorder rows.
+fn merged_along(axis: Axis, max_lines: Int, edit rng: random.Rng) -> (Grid<Text>, Model) {
+  length = rng.below(max_lines + 1)
+  width = rng.below(6)
+  size = Position(width, width).with_line(axis, length)
+  var (grid, model) = numbered(size.row, size.column, "g")
+  for _ in 0..rng.below(2 * max_lines) {
+    from = any_position(edit rng, model)
+    reach = from.line(axis) + rng.below(1 + rng.below(max_lines))
+    to = Position(from.row + rng.below(6) / 5, from.column + rng.below(6) / 5)
+      .with_line(axis, reach)
+
+    // Merges that take in other merged cells would soon leave just one.
+    area = grid.select(from, to) catch _ { continue }
+    if not grid.cells_in(area).all(cell => cell.area.is_single()) { continue }
+    grid.merge(area, texts => texts.join("+"))
+    _ = model.merge(single(from.row, from.column), single(to.row, to.column))
+  }
+
+  turn(edit model, axis)
+  (grid, model)
+}
+
+fn turn(edit model: Model, axis: Axis) {
+  if axis is :columns { model.transpose() }
+}
+
+type Outcome = done(List<Int>) | outside | torn(Rect)
+
+// The refusal that names the first of some tiles of a turned model, in the grid's reading order.
+fn first_torn(rects: [Rect], axis: Axis) -> Outcome? {
+  turned = rects.map(rect => if axis is :rows {
+    rect
+  } else {
+    Rect { top: rect.left, left: rect.top, bottom: rect.right, right: rect.bottom }
+  })
+
+  :torn(try turned.min_by(rect => (rect.top, rect.left)))
+}
+
+fn outcome_of(change: fn() -> List<Int> fails OutOfBounds | WouldTear) -> Outcome {
+  Outcome.done(change()) catch problem {
+    match problem {
+      OutOfBounds(_) => :outside
+      WouldTear(torn) => :torn(rect_of(torn.area))
+    }
+  }
+}
+
+// Also checks that no content is left behind a merged cell, where only `==` or a split would see
+// it.
+fn expect_same_turned(grid: Grid<Text>, take model: Model, axis: Axis) {
+  turn(edit model, axis)
+  expect_same(grid, model)
+  if model.height > 0 {
+    expect Grid<Text>.from_rows(grid.to_rows(), ".") == (grid, [])
+  }
+}
+
+fn move_rows(edit model: Model, axis: Axis, at: Int, count: Int, before: Int) -> Outcome {
+  order = model.order_after_move(at, count, before) else return :outside
+  if first_torn(model.torn_by(order), axis) is some(refusal) { return refusal }
+  model.reorder_rows(order)
+  :done([if count == 0 { at } else { order.find(at) else panic("a row was lost") }])
+}
+
+test "a run goes to each place, or is refused, as it is in the model" (axis: Axis, seed: u64) {
+  var rng = random.new(seed)
+  (grid, model) = merged_along(axis, 8, edit rng)
+  for _ in 0..6 {
+    at = rng.below(model.height + 2) - 1
+    count = rng.below(4)
+    for before in -1..=model.height + 1 {
+      var moved = copy grid, moved_model = copy model
+      expect outcome_of(() => [moved.move(axis, at, count, before)])
+        == move_rows(edit moved_model, axis, at, count, before)
+      expect_same_turned(moved, moved_model, axis)
+    }
   }
 }
 

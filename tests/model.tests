@@ -126,6 +126,39 @@ pub fn Model.delete_rows(edit self, at: Int, count: Int) -> Bool {
   true
 }
 
+// The places that a tile's rows go to, in rising order, if `order` lists the rows' old numbers.
+fn places_of(tile: Tile, order: [Int]) -> List<Int> {
+  numbers(0, order.size).filter(place => tile.rect.top <= order[place] < tile.rect.bottom)
+}
+
+pub fn numbers(from: Int, to: Int) -> List<Int> { List.filled_by(to - from, i => from + i) }
+
+// The tiles whose rows wouldn't be next to each other in a new order.
+pub fn Model.torn_by(self, order: [Int]) -> List<Rect> {
+  @tiles
+    .filter(tile => {
+      places = places_of(tile, order)
+      places != numbers(places[0], places[0] + places.size)
+    })
+    .map(tile => tile.rect)
+}
+
+pub fn Model.reorder_rows(edit self, order: [Int]) {
+  for edit tile in @tiles {
+    places = places_of(tile, order)
+    tile.rect = Rect { ..tile.rect, top: places[0], bottom: places[0] + places.size }
+  }
+
+  @tidy()
+}
+
+// The rows' old numbers in the order that a move would leave them, or none if it's outside.
+pub fn Model.order_after_move(self, at: Int, count: Int, before: Int) -> List<Int>? {
+  if at < 0 or at + count > @height or before < 0 or before > @height { return none }
+  others = numbers(0, at) + numbers(at + count, @height)
+  others.filter(row => row < before) + numbers(at, at + count) + others.filter(row => row >= before)
+}
+
 pub fn Model.paste(edit self, row: Int, column: Int, source: Model) -> Bool {
   if row < 0 or row > @height or column < 0 or column > @width { return false }
   if source.tiles.is_empty() { return true }

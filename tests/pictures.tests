@@ -35,6 +35,14 @@ pub fn grid_of(picture: Str) -> Grid<Text> {
   grid
 }
 
+// The table that the cases for moving and sorting start from.
+pub fn prices() -> Grid<Text> {
+  grid_of(
+    "Prices < < / Kind Item Cost / Nuts Pecan 9 / ^ Almond 7 / Fruit Pear 10 / ^ Apple 2"
+      + " / Total < 28"
+  )
+}
+
 // The bottom row and the right column are just outside the area.
 pub fn area(top: Size, left: Size, bottom: Size, right: Size) -> Area {
   Area(Span(top, bottom), Span(left, right))
