@@ -380,6 +380,23 @@ pub fn Layout.first_torn(self, axis: Axis, lines: Span, edges: [Size]) -> Area? 
   first
 }
 
+// The part of `lines` that's covered by every cell that crosses an edge. Lines on the two sides of
+// the edge can only be parted by a change that stays within this.
+pub fn Layout.tie_at(self, axis: Axis, lines: Span, edge: Size) -> Span {
+  require lines.start <= edge <= lines.end <= @line_count(axis)
+
+  if edge == @line_count(axis) { return lines }
+  var tie = lines
+  for across in 0..@line_count(axis.other()) {
+    span = @area_at(Position(across, across).with_line(axis, edge)).lines(axis)
+    if span.crosses(edge) {
+      tie = Span(max(tie.start, span.start), min(tie.end, span.end))
+    }
+  }
+
+  tie
+}
+
 // Puts lines in a new order, which has to keep each cell's lines next to each other.
 pub fn Layout.reorder(edit self, axis: Axis, order: Permutation) {
   if axis is :rows { @transpose() }

@@ -31,6 +31,24 @@ pub fn Grid.move(edit self, axis: Axis, at: Int, count: Size, before: Int) -> ig
   if before < at { before } else { before - count }
 }
 
+// Returns each `before` for which `move` would succeed, in rising order.
+pub fn Grid.drop_places(self, axis: Axis, at: Int, count: Size = 1) -> List<Size>
+    fails OutOfBounds {
+  if not @has_run(axis, at, count) { fail OutOfBounds {} }
+  every_place: List<Size> = List.filled_by(@line_count(axis) + 1, place => place)
+  if count == 0 { return every_place }
+
+  // This is the test that `move` makes, with the run's own edges only looked at once.
+  all = Span(0, @line_count(axis))
+  run_ties = [@layout.tie_at(axis, all, at), @layout.tie_at(axis, all, at + count)]
+  every_place.filter(before => {
+    if at <= before <= at + count { return true }
+    affected = Span(min(at, before), max(at + count, before))
+    run_ties.all(tie => tie.contains(affected))
+      and @layout.tie_at(axis, all, before).contains(affected)
+  })
+}
+
 fn Grid.has_run(self, axis: Axis, at: Int, count: Size) -> Bool {
   0 <= at <= @line_count(axis) - count
 }

@@ -222,12 +222,18 @@ test "a run goes to each place, or is refused, as it is in the model" (axis: Axi
   for _ in 0..6 {
     at = rng.below(model.height + 2) - 1
     count = rng.below(4)
+    var places = List<Int>()
     for before in -1..=model.height + 1 {
       var moved = copy grid, moved_model = copy model
-      expect outcome_of(() => [moved.move(axis, at, count, before)])
-        == move_rows(edit moved_model, axis, at, count, before)
+      expected = move_rows(edit moved_model, axis, at, count, before)
+      expect outcome_of(() => [moved.move(axis, at, count, before)]) == expected
       expect_same_turned(moved, moved_model, axis)
+      if expected is :done(_) { places.push(before) }
     }
+
+    // A run that's in the grid can at least stay where it is.
+    expect outcome_of(() => grid.drop_places(axis, at, count).map(place => Int(place)))
+      == if places.is_empty() { :outside } else { :done(places) }
   }
 }
 

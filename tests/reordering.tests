@@ -70,8 +70,28 @@ test "a run and its place have to be in the grid, before anything else is checke
   expect grid == prices()
 }
 
+fn drop_places_in_prices(axis: Axis, at: Int, count: Size) -> List<Size> {
+  prices().drop_places(axis, at, count)
+}
+
+test drop_places_in_prices {
+  :columns, 2, 1 => [0, 2, 3]
+  :rows, 2, 1    => [2, 3, 4]
+  :rows, 4, 2    => [0, 1, 2, 4, 5, 6, 7]
+  :rows, 3, 2    => [3, 4, 5]
+  :rows, 3, 0    => [0, 1, 2, 3, 4, 5, 6, 7]
+  :columns, 3, 0 => [0, 1, 2, 3]
+}
+
+test "a run that's outside the grid has no drop places to ask for" {
+  (at, count) = each((-1, 1), (2, 2), (4, 0), (Int.max_value(), 1), (Int.min_value(), 1 << 56))
+  expect drop_places_in_prices(:columns, at, count) fails OutOfBounds {}
+}
+
 test "the rows of a grid with no columns move freely" {
   var grid = Grid<Text>.new(3, 0, ".")
+  expect grid.drop_places(:rows, 0) == [0, 1, 2, 3]
+  expect grid.drop_places(:columns, 0, 0) == [0]
   expect grid.move(:rows, 0, 1, before: 3) == 2
   expect grid == Grid<Text>.new(3, 0, ".")
 }
