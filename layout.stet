@@ -397,6 +397,16 @@ pub fn Layout.tie_at(self, axis: Axis, lines: Span, edge: Size) -> Span {
   tie
 }
 
+// The tie at each edge of a run, including both ends, with lines counted from the run's start.
+pub fn Layout.ties_in(self, axis: Axis, run: Span) -> List<Span> {
+  require run.end <= @line_count(axis)
+
+  List.filled_by(run.size() + 1, edge => {
+    tie = @tie_at(axis, run, run.start + edge)
+    Span(tie.start - run.start, tie.end - run.start)
+  })
+}
+
 // Puts lines in a new order, which has to keep each cell's lines next to each other.
 pub fn Layout.reorder(edit self, axis: Axis, order: Permutation) {
   if axis is :rows { @transpose() }

@@ -3,10 +3,18 @@
 
 pub module
 
-part grid/merging, grid/lines, grid/pasting, grid/moving, grid/rows, grid/reordering, proofs/saving
+part grid/merging
+part grid/lines
+part grid/pasting
+part grid/moving
+part grid/rows
+part grid/reordering
+part grid/sorting
+part proofs/saving
 
 import system
 import ./geometry { skip_lines }
+import ./grouping
 import ./layout { Layout }
 import ./matrix
 import ./permutation { Permutation }

@@ -1,10 +1,11 @@
 // Makes the same edits to a grid and to the model, and compares them after each one.
 
 import mergegrid {
-  Area, Axis, Cell, Grid, OutOfBounds, Position, Repair, Resize, Span, SpanningCell, WouldTear,
+  Area, Axis, Cell, Grid, OutOfBounds, Position, Repair, Resize, Span, SortOrder, SpanningCell,
+  WouldTear,
 }
 import random
-import ./model { Rect, Listed, Model, Tile, from_rows, single }
+import ./model { Rect, Listed, Model, Tile, from_rows, numbers, single }
 
 // The numbers reach just outside the grid, so that some edits are refused.
 fn any_position(edit rng: random.Rng, model: Model) -> Position {
@@ -234,6 +235,51 @@ test "a run goes to each place, or is refused, as it is in the model" (axis: Axi
     // A run that's in the grid can at least stay where it is.
     expect outcome_of(() => grid.drop_places(axis, at, count).map(place => Int(place)))
       == if places.is_empty() { :outside } else { :done(places) }
+  }
+}
+
+// There are few keys, so that many are equal or absent.
+fn key_of(text: Str, salt: Int) -> Int? {
+  var rng = random.new(u64(text.bytes.sum(byte => Int(byte) * Int(byte)) + salt))
+  key = rng.below(6)
+  if key == 0 { none } else { key }
+}
+
+test "a run is sorted, or refused, as it is in the model" (axis: Axis, seed: u64) {
+  var rng = random.new(seed)
+  var (grid, model) = merged_along(axis, 14, edit rng)
+  for salt in 0..12 {
+    is_whole = rng.below(2) == 0
+    at = if is_whole { 0 } else { rng.below(model.height + 2) - 1 }
+    count = if is_whole { model.height } else { rng.below(model.height + 1) }
+    key_line = rng.below(model.width + 2) - 1
+    order = SortOrder.all[rng.below(2)]
+    var asked = List<Text>()
+    outcome = outcome_of(() => {
+      grid
+        .sort(axis, at, count, key_line, order, text => {
+          asked.push(text)
+          key_of(text, salt)
+        })
+        .map(line => Int(line))
+    })
+
+    if at < 0 or at + count > model.height or key_line < 0 or key_line >= model.width {
+      expect outcome == :outside and asked.is_empty()
+    } else if first_torn(model.cut_by(at, at + count), axis) is some(refusal) {
+      expect outcome == refusal and asked.is_empty()
+    } else {
+      texts = numbers(0, model.height).map(row => {
+        (model.tile_at(row, key_line) else panic("a position isn't covered")).text
+      })
+
+      keys = texts.map(text => key_of(text, salt))
+      rows = model.sorted_rows(at, at + count, keys, order is :descending)
+      expect outcome == :done(rows) and asked == texts[at..at + count]
+      model.reorder_rows(numbers(0, at) + rows + numbers(at + count, model.height))
+    }
+
+    expect_same_turned(grid, model, axis)
   }
 }
 

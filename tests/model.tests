@@ -159,6 +159,47 @@ pub fn Model.order_after_move(self, at: Int, count: Int, before: Int) -> List<In
   others.filter(row => row < before) + numbers(at, at + count) + others.filter(row => row >= before)
 }
 
+// The tiles that are partly inside a run of rows and partly outside, and don't cover all of it.
+pub fn Model.cut_by(self, top: Int, bottom: Int) -> List<Rect> {
+  @tiles.map(tile => tile.rect).filter(rect => {
+    inside = numbers(top, bottom).count(row => rect.top <= row < rect.bottom)
+    0 < inside < rect.bottom - rect.top and inside < bottom - top
+  })
+}
+
+// The old numbers of a run's rows, once they're sorted. `keys` has one for each row of the table.
+pub fn Model.sorted_rows(
+  self,
+  top: Int,
+  bottom: Int,
+  keys: [Int?],
+  is_descending: Bool,
+) -> List<Int> {
+  tying =
+    @tiles.map(tile => tile.rect).filter(rect => not (rect.top <= top and bottom <= rect.bottom))
+  var groups = List<List<Int>>()
+  for row in top..bottom {
+    if not tying.any(rect => rect.top < row < rect.bottom) { groups.push([]) }
+    groups[groups.size - 1].push(row)
+  }
+
+  if groups.size <= 1 { return numbers(top, bottom) }
+  var sorted = List<List<Int>>()
+  for group in groups {
+    rows = @sorted_rows(group[0], group[0] + group.size, keys, is_descending)
+    place = sorted.find_where(other => goes_before(keys[rows[0]], keys[other[0]], is_descending))
+    sorted.insert(place else sorted.size, rows)
+  }
+
+  sorted.flatten()
+}
+
+fn goes_before(key: Int?, other: Int?, is_descending: Bool) -> Bool {
+  a = key else return false
+  b = other else return true
+  if is_descending { a > b } else { a < b }
+}
+
 pub fn Model.paste(edit self, row: Int, column: Int, source: Model) -> Bool {
   if row < 0 or row > @height or column < 0 or column > @width { return false }
   if source.tiles.is_empty() { return true }
