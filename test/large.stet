@@ -1,7 +1,8 @@
 // Takes tables of a million positions through each kind of edit, in shapes that would show up any
 // quadratic step, and prints how long each one took.
 
-import mergegrid { Axis, Grid, Position, SpanningCell }
+import mergegrid { Area, Axis, Grid, Position, SpanningCell, WouldTear }
+import random
 
 data WrongAnswer { step: Text }
 
@@ -110,11 +111,114 @@ fn import_overlaps() {
   timed("stairs of tall narrowed cells", () => fills_a_million(stairs))
 }
 
+fn position(axis: Axis, line: Int, across: Int) -> Position {
+  Position(across, across).with_line(axis, line)
+}
+
+// A table of `length` lines. Each has a different key, in no order, in its first position.
+fn shuffled(axis: Axis, length: Size, shape: Str) -> Grid<Text> {
+  Console.print("{length} {axis.name}, {shape}")
+  size = position(axis, length, 1_000_000 / length)
+  var grid = Grid<Text>.new(size.row, size.column, ""), rng = random.new(1)
+  var keys = List.filled_by(length, i => i)
+  rng.shuffle(edit keys)
+  for line, key in keys {
+    grid.set(position(axis, line, 0), "item number {key.zero_pad(7)}")
+  }
+
+  grid
+}
+
+fn tie(edit grid: Grid<Text>, axis: Axis, first: Int, last: Int, across: Int) {
+  from = Area.at(position(axis, first, across))
+  grid.merge(from.hull(Area.at(position(axis, last, across))), _ => "tied")
+}
+
+fn key_at(grid: Grid<Text>, axis: Axis, line: Int) -> Text {
+  grid.cell_at(position(axis, line, 0))?.content else panic("a line is missing")
+}
+
+// Sorts every line. However they are grouped, the one with the smallest key ends up first.
+fn sort_all(edit grid: Grid<Text>, axis: Axis) {
+  length = grid.line_count(axis)
+  keys = List.filled_by(length, line => key_at(grid, axis, line))
+  timed("sort", () => {
+    old_numbers = grid.sort(axis, 0, length, 0, :ascending, text => text)
+    old_numbers.size == length and keys[old_numbers[0]] == "item number 0000000"
+  })
+}
+
+fn reorder_plain(axis: Axis, length: Size) {
+  var grid = shuffled(axis, length, "with nothing merged")
+  timed("drop_places", () => grid.drop_places(axis, 0).size == length + 1)
+  timed("move the first to the end", () => grid.move(axis, 0, 1, length) == length - 1)
+  sort_all(edit grid, axis)
+  if not List.filled_by(length, line => key_at(grid, axis, line)).is_sorted() {
+    fail WrongAnswer { step: "sort" }
+  }
+}
+
+fn reorder_pairs(axis: Axis) {
+  length = 500_000
+  var grid = shuffled(axis, length, "tied in pairs")
+  for line in 0..length by 2 { tie(edit grid, axis, line, line + 1, 1) }
+  timed("drop_places", () => grid.drop_places(axis, 0, 2).size == length / 2 + 2)
+  timed("move the first pair to the end", () => grid.move(axis, 0, 2, length) == length - 2)
+  sort_all(edit grid, axis)
+}
+
+// Each group is all but the first line of the one that it's in.
+fn reorder_nested(axis: Axis, length: Size) {
+  var grid = shuffled(axis, length, "nested as deeply as they can be")
+  for depth in 1..1_000_000 / length { tie(edit grid, axis, depth, length - 1, depth) }
+  timed("drop_places", () => grid.drop_places(axis, 0) == [0, 1, length])
+  timed("move the first to the end", () => grid.move(axis, 0, 1, length) == length - 1)
+  sort_all(edit grid, axis)
+}
+
+// This would take many minutes if a move looked at the other lines, or at all of a cell beside
+// them.
+fn nudge(axis: Axis) {
+  length = 500_000
+  var grid = shuffled(axis, length, "beside one cell that covers them all")
+  tie(edit grid, axis, 0, length - 1, 1)
+  first = key_at(grid, axis, 0)
+  timed("move the first to the end, one place at a time", () => {
+    for line in 0..length - 1 { grid.move(axis, line, 1, line + 2) }
+    key_at(grid, axis, length - 1) == first
+  })
+
+  timed("swap the first two 100,000 times", () => {
+    for _ in 0..100_000 { grid.move(axis, 1, 1, 0) }
+    grid.cell_at(position(axis, length - 1, 1))?.content == "tied"
+  })
+
+  tie(edit grid, axis, 1, length - 1, 0)
+  timed("refuse 100,000 moves", () => {
+    var refusals = 0
+    for _ in 0..100_000 {
+      _ = grid.move(axis, 0, 1, 2) catch WouldTear(_) { refusals += 1 }
+    }
+
+    refusals == 100_000
+  })
+}
+
+fn move_and_sort() {
+  for axis in Axis.all {
+    for length in [2, 1000, 1_000_000] { reorder_plain(axis, length) }
+    reorder_pairs(axis)
+    for length in [1000, 50_000, 250_000] { reorder_nested(axis, length) }
+    nudge(axis)
+  }
+}
+
 fn main() {
   edit_bricks(1000, 1000)
   edit_bricks(2, 500_000)
   edit_bricks(250_000, 4)
   import_overlaps()
+  move_and_sort()
 
   Console.print("A cell that's typed into")
   timed("append 1,000,000 letters", () => {
