@@ -176,3 +176,8 @@ pub fn Area.first_beyond(self, hole: Area) -> Position {
 pub spec fn skip_lines(p: Position, axis: Axis, at: Int, count: Int) -> Position {
   if p.line(axis) < at { p } else { p.with_line(axis, p.line(axis) + count) }
 }
+
+// Whether a span is partly inside a run and partly outside it, and doesn't cover all of it.
+pub spec fn is_cut(span: Span, run: Span) -> Bool {
+  span.overlaps(run) and not run.contains(span) and not span.contains(run)
+}

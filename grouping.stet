@@ -7,15 +7,27 @@
 // proved.stet asks for more. This line is the one that `stet add` sees.
 must only panic explicitly
 
+part proofs/grouping
+
 import ./geometry { Span }
+import ./permutation { is_order }
 
 // Returns the lines in their new order. A line with a lower rank comes first.
 pub fn sorted_lines(ranks: [Int], ties: [Span]) -> List<Size> {
   require 0 < ranks.size and ties.size == ranks.size + 1
+  proved require has_seams_at_ends(ties, Span(0, ranks.size))
+  claim result.size == ranks.size and is_order(result)
+  claim keeps_cells_together(result, ties)
 
   var order: List<Size> = List.filled_by(ranks.size, line => line)
   runs = nested_runs(ties)
-  for run in reverse runs { sort_groups(edit order, run, ranks, ties) }
+  for left, run in reverse runs {
+    invariant order.size == ranks.size and is_order(order) and keeps_cells_together(order, ties)
+    invariant every i in 0..left { has_groups_in_place(order, runs[i], ties) }
+
+    sort_groups(edit order, run, ranks, ties)
+  }
+
   order
 }
 
@@ -34,21 +46,63 @@ fn is_seam(ties: [Span], run: Span, edge: Size) -> Bool {
 // it has positions, plus one.
 fn nested_runs(ties: [Span]) -> List<Span> {
   require ties.size > 1
+  proved require has_seams_at_ends(ties, Span(0, ties.size - 1))
+  claim every run in result { has_seams_at_ends(ties, run) }
+  claim every j in 0..result.size {
+    every i in 0..j { crosses_no_seam(result[j], result[i], ties) }
+  }
 
   var runs = List<Span>(), pending: List<Span> = [Span(0, ties.size - 1)]
-  while pending.pop() is some(run) {
+
+  // The bound lets `stet add` see that this ends without using a claim. It's never reached, since
+  // n lines make fewer than 2n groups.
+  for visited in 0..2 * ties.size {
+    invariant every run in runs { has_seams_at_ends(ties, run) }
+    invariant every run in pending { has_seams_at_ends(ties, run) }
+    invariant every j in 0..runs.size {
+      every i in 0..j { crosses_no_seam(runs[j], runs[i], ties) }
+    }
+
+    invariant every outer in runs {
+      every inner in pending { crosses_no_seam(inner, outer, ties) }
+    }
+
+    invariant is_rising(pending)
+    invariant visited + pending.sum(run => 2 * run.size() - 1) < 2 * ties.size
+
+    run = pending.pop() else break
     groups = groups_in(run, ties)
     if groups.size == 1 { continue }
     runs.push(run)
     pending.extend(groups)
   }
 
+  // No group is skipped.
+  prove pending.is_empty()
   runs
 }
 
 fn groups_in(run: Span, ties: [Span]) -> List<Span> {
+  require run.end < ties.size
+  proved require has_seams_at_ends(ties, run)
+  claim result.size > 0 and is_rising(result)
+  claim result.sum(group => 2 * group.size() - 1) == 2 * run.size() - result.size
+  claim every group in result {
+    run.contains(group) and has_seams_at_ends(ties, group) and crosses_no_seam(group, run, ties)
+  }
+
   var groups = List<Span>(), start = run.start
   for edge in run.start + 1..run.end {
+    invariant run.start <= start < edge and is_seam(ties, run, start) and is_rising(groups)
+    invariant every inside in start + 1..edge { not is_seam(ties, run, inside) }
+    invariant groups.sum(group => 2 * group.size() - 1) == 2 * (start - run.start) - groups.size
+    invariant every group in groups {
+      run.start <= group.start
+        and group.end <= start
+        and has_seams_at_ends(ties, group)
+        and crosses_no_seam(group, run, ties)
+    }
+
     if is_seam(ties, run, edge) {
       groups.push(Span(start, edge))
       start = edge
@@ -61,14 +115,72 @@ fn groups_in(run: Span, ties: [Span]) -> List<Span> {
 
 // Orders the groups of a run by the line that's now first in each.
 fn sort_groups(edit order: List<Size>, run: Span, ranks: [Int], ties: [Span]) {
-  // Each line takes its group's rank, so a stable sort of the lines keeps the groups whole.
-  var group_ranks = List<Int>(), rank = 0
-  for place in run.start..run.end {
-    if is_seam(ties, run, place) { rank = ranks[order[place]] }
-    group_ranks.push(rank)
+  require run.end <= order.size and order.size == ranks.size and ties.size == order.size + 1
+  proved require is_order(order) and keeps_cells_together(order, ties)
+  proved require has_seams_at_ends(ties, run) and has_groups_in_place(order, run, ties)
+  claim order.size == old order.size and is_order(order) and keeps_cells_together(order, ties)
+  claim every edge in 0..=order.size {
+    if not run.crosses(edge) and keeps_sides(old order, edge) { keeps_sides(order, edge) }
   }
 
-  var sources = List.filled_by(run.size(), i => i)
-  sources.sort_by_int(i => group_ranks[i])
+  // Each line takes its group's rank, so a stable sort of the lines keeps the groups whole.
+  line_ranks = group_ranks(order, run, ranks, ties)
+  sources = stable_order(line_ranks)
   order.replace_range(run.start, run.end, sources.map(i => order[run.start + i]))
+
+  proof sorting_keeps_cells_together(old order, order, run, ties, line_ranks, sources)
+}
+
+// For each line of a run, the rank of the line that's now first in its group.
+fn group_ranks(order: [Size], run: Span, ranks: [Int], ties: [Span]) -> List<Int> {
+  require run.end <= order.size and order.size == ranks.size and ties.size == order.size + 1
+  proved require is_order(order)
+  claim result.size == run.size() and changes_at_seams(result, run, ties)
+
+  var line_ranks = List<Int>(), rank = 0
+  for place in run.start..run.end {
+    invariant line_ranks.size == place - run.start and changes_at_seams(line_ranks, run, ties)
+    invariant place == run.start or rank == line_ranks[line_ranks.size - 1]
+
+    if is_seam(ties, run, place) { rank = ranks[order[place]] }
+    line_ranks.push(rank)
+  }
+
+  line_ranks
+}
+
+// The indexes of some ranks, from the lowest rank up. This is several times faster than
+// `sorted_indexes`.
+fn stable_order(ranks: [Int]) -> List<Size> {
+  claim is_stable_order(result, ranks)
+
+  var indexes: List<Size> = List.filled_by(ranks.size, i => i)
+  indexes.sort_by_int(i => ranks[i])
+  indexes
+}
+
+// Whether the lines of any cell that fits these ties are next to each other in an order.
+pub spec fn keeps_cells_together(order: [Size], ties: [Span]) -> Bool {
+  every cell: Span {
+    if fits_ties(cell, ties) { is_together(order, cell) }
+  }
+}
+
+// Whether a span could be that of a cell, since it covers the tie at each edge that it crosses.
+pub spec fn fits_ties(cell: Span, ties: [Span]) -> Bool {
+  cell.end < ties.size and every edge in cell.start + 1..cell.end { cell.contains(ties[edge]) }
+}
+
+pub spec fn is_together(order: [Size], cell: Span) -> Bool {
+  every c in 0..order.size {
+    every b in 0..c {
+      every a in 0..b {
+        if cell.has(order[a]) and cell.has(order[c]) { cell.has(order[b]) }
+      }
+    }
+  }
+}
+
+pub spec fn has_seams_at_ends(ties: [Span], run: Span) -> Bool {
+  run.end < ties.size and ties[run.start].contains(run) and ties[run.end].contains(run)
 }

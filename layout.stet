@@ -5,7 +5,7 @@ must only panic explicitly
 
 part proofs/layout
 
-import ./geometry { Area, Axis, Position, Span, skip_lines }
+import ./geometry { Area, Axis, Position, Span, is_cut, skip_lines }
 import ./matrix { fill, fill_by }
 import ./permutation { Permutation }
 
@@ -366,10 +366,40 @@ fn delete_spans(edit line: List<Span>, deleted: Span) {
 // The first cell, in reading order, that crosses one of some edges and doesn't cover all of
 // `lines`.
 pub fn Layout.first_torn(self, axis: Axis, lines: Span, edges: [Size]) -> Area? {
+  claim if result is some(area) { @has_area(area) and is_torn(area.lines(axis), lines, edges) }
+  claim every p: Position {
+    if @has(p) and is_torn(@area_at(p).lines(axis), lines, edges) {
+      result is some(area) and not @area_at(p).top_left().is_before(area.top_left())
+    }
+  }
+
   var first: Area? = none
-  for edge in edges {
+  for done, edge in edges {
+    invariant if first is some(area) { @has_area(area) and is_torn(area.lines(axis), lines, edges) }
+    invariant every p: Position {
+      if @has(p) and is_torn(@area_at(p).lines(axis), lines, edges[..done]) {
+        first is some(area) and not @area_at(p).top_left().is_before(area.top_left())
+      }
+    }
+
+    proof is_found_at_edge(self, axis, edge)
     if edge >= @line_count(axis) { continue }
     for across in 0..@line_count(axis.other()) {
+      invariant if first is some(area) {
+        @has_area(area) and is_torn(area.lines(axis), lines, edges)
+      }
+
+      invariant every p: Position {
+        if @has(p) {
+          spec span = @area_at(p).lines(axis)
+          spec is_seen =
+            span.crosses(edge) and not span.contains(lines) and p.line(axis.other()) < across
+          if is_seen or is_torn(span, lines, edges[..done]) {
+            first is some(area) and not @area_at(p).top_left().is_before(area.top_left())
+          }
+        }
+      }
+
       area = @area_at(Position(across, across).with_line(axis, edge))
       if not area.lines(axis).crosses(edge) or area.lines(axis).contains(lines) { continue }
       if first is some(found) and found.top_left().is_before(area.top_left()) { continue }
@@ -384,10 +414,33 @@ pub fn Layout.first_torn(self, axis: Axis, lines: Span, edges: [Size]) -> Area? 
 // the edge can only be parted by a change that stays within this.
 pub fn Layout.tie_at(self, axis: Axis, lines: Span, edge: Size) -> Span {
   require lines.start <= edge <= lines.end <= @line_count(axis)
+  claim lines.contains(result)
+  claim every p: Position {
+    if @has(p) and @area_at(p).lines(axis).crosses(edge) {
+      @area_at(p).lines(axis).contains(result)
+    }
+  }
 
+  claim every other: Span {
+    if lines.contains(other) and @is_covered_at(axis, edge, other) { result.contains(other) }
+  }
+
+  proof is_found_at_edge(self, axis, edge)
   if edge == @line_count(axis) { return lines }
   var tie = lines
   for across in 0..@line_count(axis.other()) {
+    invariant lines.contains(tie)
+    invariant (edge == lines.start or tie.start < edge) and (edge == lines.end or edge < tie.end)
+    invariant every p: Position {
+      if @has(p) and @area_at(p).lines(axis).crosses(edge) and p.line(axis.other()) < across {
+        @area_at(p).lines(axis).contains(tie)
+      }
+    }
+
+    invariant every other: Span {
+      if lines.contains(other) and @is_covered_at(axis, edge, other) { tie.contains(other) }
+    }
+
     span = @area_at(Position(across, across).with_line(axis, edge)).lines(axis)
     if span.crosses(edge) {
       tie = Span(max(tie.start, span.start), min(tie.end, span.end))
@@ -400,6 +453,11 @@ pub fn Layout.tie_at(self, axis: Axis, lines: Span, edge: Size) -> Span {
 // The tie at each edge of a run, including both ends, with lines counted from the run's start.
 pub fn Layout.ties_in(self, axis: Axis, run: Span) -> List<Span> {
   require run.end <= @line_count(axis)
+  claim result.size == run.size() + 1
+  claim every edge, tie in result {
+    spec found = @tie_at(axis, run, run.start + edge)
+    tie.start == found.start - run.start and tie.end == found.end - run.start
+  }
 
   List.filled_by(run.size() + 1, edge => {
     tie = @tie_at(axis, run, run.start + edge)
@@ -409,17 +467,49 @@ pub fn Layout.ties_in(self, axis: Axis, run: Span) -> List<Span> {
 
 // Puts lines in a new order, which has to keep each cell's lines next to each other.
 pub fn Layout.reorder(edit self, axis: Axis, order: Permutation) {
+  require order.lines.end <= @line_count(axis)
+  proved require @allows(axis, order)
+  claim @is_same_size(old self)
+  claim every p: Position {
+    every q: Position {
+      if @has(p) {
+        @area_at(p).has(q) == (old self).area_at(order.origin(axis, p)).has(order.origin(axis, q))
+      }
+    }
+  }
+
   if axis is :rows { @transpose() }
   @reorder_columns(order)
   if axis is :rows { @transpose() }
 }
 
 fn Layout.reorder_columns(edit self, order: Permutation) {
+  require order.lines.end <= @column_count()
+  proved require @allows(:columns, order)
+  claim @is_same_size(old self)
+  claim every p: Position {
+    every q: Position {
+      if @has(p) {
+        @area_at(p).has(q)
+          == (old self).area_at(order.origin(:columns, p)).has(order.origin(:columns, q))
+      }
+    }
+  }
+
+  spec before = self
+  proof rows_can_be_reordered(self, order)
+
   order.apply(edit @row_spans)
   for edit row in @column_spans { reorder_spans(edit row, order) }
+
+  proof reordering_tiles(before, order, @column_spans, @row_spans)
 }
 
 fn reorder_spans(edit line: List<Span>, order: Permutation) {
+  require order.lines.end <= line.size
+  proved require can_reorder(line, order)
+  claim is_reordered(line, old line, order)
+
   Span { start, end } = order.lines
 
   // A cell that covers the whole run stays where it is. Any other one is all inside it.
@@ -427,9 +517,29 @@ fn reorder_spans(edit line: List<Span>, order: Permutation) {
   old_spans = copy line[start..end]
   var first = start
   while first < end {
+    invariant start <= first <= end and line.size == old line.size
+    invariant every i in 0..line.size {
+      if start <= i < first {
+        follows(line[i], (old line)[order.source(i)], order)
+      } else {
+        line[i] == (old line)[i]
+      }
+    }
+
+    // A new cell begins here.
+    invariant first == start
+      or first == end
+      or not (old line)[order.source(first - 1)].has(order.source(first))
+
     cell = old_spans[order.source(first) - start]
     var next = first + 1
-    while next < end and cell.has(order.source(next)) { next += 1 }
+    while next < end and cell.has(order.source(next)) {
+      invariant first < next <= end and every i in first..next { cell.has(order.source(i)) }
+
+      next += 1
+    }
+
+    proof cell_is_found_whole(old line, order, first, next)
     line[first..next].fill(Span(first, next))
     first = next
   }
@@ -549,6 +659,33 @@ spec fn is_partition(line: [Span]) -> Bool {
   every i in 0..line.size {
     line[i].has(i) and line[i].end <= line.size and every j in 0..line.size {
       if line[i].has(j) { line[j] == line[i] }
+    }
+  }
+}
+
+// Whether an area is exactly that of a cell.
+pub spec fn Layout.has_area(self, area: Area) -> Bool {
+  @has(area.top_left()) and @area_at(area.top_left()) == area
+}
+
+// Whether a span crosses one of some edges, and doesn't cover all of `lines`.
+pub spec fn is_torn(span: Span, lines: Span, edges: [Size]) -> Bool {
+  not span.contains(lines) and any edge in edges { span.crosses(edge) }
+}
+
+// Whether each cell that crosses an edge covers all of `lines`.
+pub spec fn Layout.is_covered_at(self, axis: Axis, edge: Size, lines: Span) -> Bool {
+  every p: Position {
+    if @has(p) and @area_at(p).lines(axis).crosses(edge) { @area_at(p).lines(axis).contains(lines) }
+  }
+}
+
+// Whether a new order cuts no cell, and keeps each one's lines next to each other.
+pub spec fn Layout.allows(self, axis: Axis, order: Permutation) -> Bool {
+  every p: Position {
+    if @has(p) {
+      not is_cut(@area_at(p).lines(axis), order.lines)
+        and order.keeps_together(@area_at(p).lines(axis))
     }
   }
 }

@@ -10,10 +10,10 @@ part grid/moving
 part grid/rows
 part grid/reordering
 part grid/sorting
-part proofs/saving
+part proofs/saving, proofs/reordering
 
 import system
-import ./geometry { skip_lines }
+import ./geometry { is_cut, skip_lines }
 import ./grouping
 import ./layout { Layout }
 import ./matrix

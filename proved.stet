@@ -6,7 +6,7 @@
 must not panic
 must terminate
 
-import ./mergegrid { Area, Grid, Position }
+import ./mergegrid { Area, Axis, Grid, Position, SortOrder }
 
 pub data TooLong {}
 
@@ -20,4 +20,29 @@ pub fn type_into(edit grid: Grid<Text>, position: Position, typed: Str) {
 
 pub fn tab(grid: Grid<Text>, from: Position, is_backward: Bool) -> Position? {
   if is_backward { grid.previous_cell(from) } else { grid.next_cell(from) }
+}
+
+pub data NotANumber {}
+
+// Blank cells go last, and any other text has to be a number.
+pub fn sort_numbers(
+  edit grid: Grid<Text>,
+  axis: Axis,
+  at: Int,
+  count: Size,
+  key_line: Int,
+  order: SortOrder,
+) -> List<Size> {
+  grid.sort(axis, at, count, key_line, order, text => {
+    if text.is_empty() { none } else { some(text.to_int() else fail NotANumber {}) }
+  })
+}
+
+pub fn sort_texts(
+  edit grid: Grid<Text>,
+  axis: Axis,
+  key_line: Int,
+  order: SortOrder,
+) -> List<Size> {
+  grid.sort(axis, 0, grid.line_count(axis), key_line, order, text => text)
 }

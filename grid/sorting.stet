@@ -22,25 +22,111 @@ pub fn Grid.sort<T: Owned + Copy, K: Ordered + Copy, E>(
   order: SortOrder,
   key: fn(T) -> K? fails E,
 ) -> ignorable List<Size> fails OutOfBounds | WouldTear | E {
+  spec is_inside = 0 <= at
+    and at + count <= (old self).line_count(axis)
+    and 0 <= key_line < (old self).line_count(axis.other())
+  claim (fails OutOfBounds) == not is_inside
+  claim if fails { identical(self, old self) }
+  claim identical(@blank, old @blank)
+
+  // It's refused if the run cuts a cell, with the first such cell.
+  claim if fails WouldTear(torn) {
+    count > 0
+      and (old @layout).has_area(torn.area)
+      and is_cut(torn.area.lines(axis), Span(at, at + count))
+  }
+
+  claim every p: Position {
+    if is_inside
+        and count > 0
+        and (old self).has(p)
+        and is_cut((old self).area(p).lines(axis), Span(at, at + count)) {
+      fails WouldTear(torn) and not (old self).area(p).top_left().is_before(torn.area.top_left())
+    }
+  }
+
+  // Otherwise only `key` can refuse it.
+  claim if is_inside and not (fails WouldTear) {
+    succeeds == every i in 0..count {
+      key((old self).content(Position(key_line, key_line).with_line(axis, at + i))) succeeds
+    }
+  }
+
+  // The result has each line of the run once, and says just where each one went.
+  claim if succeeds {
+    result.size == count
+      and (every line in result { at <= line < at + count })
+      and result.all_distinct(line => line)
+      and @is_reordering_of(old self, axis, place => if at <= place < at + count {
+        result[place - at]
+      } else {
+        place
+      })
+  }
+
   if not (@has_run(axis, at, count) and @has_run(axis.other(), key_line, 1)) { fail OutOfBounds {} }
   if count == 0 { return [] }
   run = Span(at, at + count)
   if @layout.first_torn(axis, run, [run.start, run.end]) is some(area) { fail WouldTear { area } }
 
-  ranks = ranks_of(@contents_along(axis, run, key_line).map(content => key(content)), order)
+  ranks = ranks_of(@contents_along(axis, run, key_line).map(key), order)
 
-  sources = grouping.sorted_lines(ranks, @layout.ties_in(axis, run))
-  old_numbers: List<Size> = sources.map(source => at + source)
-  @reorder(axis, Permutation(run, sources))
-  old_numbers
+  new_order = sorted_order(@layout, axis, run, ranks)
+  @reorder(axis, new_order)
+  new_order.old_numbers()
+}
+
+fn sorted_order(layout: Layout, axis: Axis, run: Span, ranks: [Int]) -> Permutation {
+  require run.end <= layout.line_count(axis) and ranks.size == run.size()
+  proved require every p: Position {
+    if layout.has(p) { not is_cut(layout.area_at(p).lines(axis), run) }
+  }
+
+  claim result.lines == run and layout.allows(axis, result)
+
+  ties = layout.ties_in(axis, run)
+  prove layout.is_covered_at(axis, run.start, run) and layout.is_covered_at(axis, run.end, run)
+  sources = grouping.sorted_lines(ranks, ties)
+  spec sorted = sources
+  order = Permutation(run, sources)
+  prove every p: Position {
+    if layout.has(p) { order.keeps_together(layout.area_at(p).lines(axis)) }
+  } by {
+    if layout.has(p) {
+      spec span = layout.area_at(p).lines(axis)
+      if run.contains(span) {
+        spec cell = Span(span.start - run.start, span.end - run.start)
+        prove every edge in cell.start + 1..cell.end { cell.contains(ties[edge]) } by {
+          prove span.contains(layout.tie_at(axis, run, run.start + edge))
+        }
+
+        prove grouping.fits_ties(cell, ties)
+        prove grouping.is_together(sorted, cell)
+      } else {
+        prove every place: Int { span.has(order.source(place)) == span.has(place) }
+      }
+    }
+  }
+
+  order
 }
 
 // For each line of a run, the content of the cell that covers it where line `across` crosses it.
 fn Grid.contents_along(self, axis: Axis, run: Span, across: Size) -> List<read T> {
+  require run.end <= @line_count(axis) and across < @line_count(axis.other())
+  claim result.size == run.size() and every i, content in result {
+    identical(content, @content(Position(across, across).with_line(axis, run.start + i)))
+  }
+
   var contents = List<read T>()
   for line in run.start..run.end {
-    anchor = @layout.area_at(Position(across, across).with_line(axis, line)).top_left()
-    contents.push(@contents[anchor.row][anchor.column])
+    invariant contents.size == line - run.start and every i, content in contents {
+      identical(content, @content(Position(across, across).with_line(axis, run.start + i)))
+    }
+
+    // An index that only `sort` reaches can't be proved to be in range, so this uses `cell_at`.
+    cell = @cell_at(Position(across, across).with_line(axis, line)) else never
+    contents.push(cell.content)
   }
 
   contents
@@ -49,6 +135,8 @@ fn Grid.contents_along(self, axis: Axis, run: Span, across: Size) -> List<read T
 // Gives each key a number, which is lower if it should come first and the same for equal keys.
 // Comparing those is cheap, however often a line is sorted as part of a larger group.
 fn ranks_of<K: Ordered + Copy>(take keys: List<K?>, order: SortOrder) -> List<Int> {
+  claim result.size == old keys.size
+
   var ranks = List.filled(keys.size, Int.max_value()), present = List<(K, Size)>()
   for line, key in take keys {
     // A NaN isn't equal to itself. It's neither less nor more than any other, so it can't be

@@ -183,3 +183,139 @@ proof fn crop_tiles(layout: Layout, area: Area) {
     prove area.contains(layout.area_at(Position(row, column)))
   }
 }
+
+// A cell that crosses an edge is found by looking along the line after that edge.
+proof fn is_found_at_edge(layout: Layout, axis: Axis, edge: Size) {
+  claim every p: Position {
+    if layout.has(p) and layout.area_at(p).lines(axis).crosses(edge) {
+      layout.has(p.with_line(axis, edge))
+        and layout.area_at(p.with_line(axis, edge)) == layout.area_at(p)
+    }
+  } by {
+    if layout.has(p) and layout.area_at(p).lines(axis).crosses(edge) {
+      is_covered(layout, p)
+      shares_cell(layout, p, p.with_line(axis, edge))
+    }
+  }
+}
+
+// Whether `span` has exactly the places that the lines of `before` went to.
+spec fn follows(span: Span, before: Span, order: Permutation) -> Bool {
+  every place: Int { span.has(place) == before.has(order.source(place)) }
+}
+
+spec fn can_reorder(line: [Span], order: Permutation) -> Bool {
+  is_partition(line)
+    and every span in line { not is_cut(span, order.lines) and order.keeps_together(span) }
+}
+
+spec fn is_reordered(line: [Span], before: [Span], order: Permutation) -> Bool {
+  line.size == before.size
+    and order.lines.end <= line.size
+    and every i in 0..line.size { follows(line[i], before[order.source(i)], order) }
+}
+
+// A cell has no lines in the new order beyond one unbroken stretch of them.
+proof fn cell_is_found_whole(line: [Span], order: Permutation, first: Size, next: Size) {
+  require order.lines.end <= line.size
+  require can_reorder(line, order) and not line[order.lines.start].contains(order.lines)
+  require order.lines.start <= first < next <= order.lines.end
+
+  spec cell = line[order.source(first)]
+
+  require every i in first..next { cell.has(order.source(i)) }
+  require first == order.lines.start or not line[order.source(first - 1)].has(order.source(first))
+  require next == order.lines.end or not cell.has(order.source(next))
+
+  claim follows(Span(first, next), cell, order)
+
+  prove cell.has(order.source(first)) and order.lines.has(order.source(first))
+  prove not is_cut(cell, order.lines) and order.keeps_together(cell)
+  prove if cell.has(order.lines.start) { line[order.lines.start] == cell }
+  prove order.lines.contains(cell)
+  prove not cell.has(order.source(first - 1)) and not cell.has(order.source(next))
+}
+
+proof fn rows_can_be_reordered(layout: Layout, order: Permutation) {
+  require layout.allows(:columns, order)
+  claim every row in layout.column_spans { can_reorder(row, order) }
+
+  rows_are_partitions(layout)
+  prove every row in 0..layout.row_count() {
+    every column in 0..layout.column_count() {
+      not is_cut(layout.column_spans[row][column], order.lines)
+        and order.keeps_together(layout.column_spans[row][column])
+    }
+  } by {
+    prove layout.area_at(Position(row, column)).columns == layout.column_spans[row][column]
+  }
+}
+
+spec fn area_in(column_spans: [List<Span>], row_spans: [List<Span>], p: Position) -> Area {
+  Area(row_spans[p.column][p.row], column_spans[p.row][p.column])
+}
+
+proof fn reordering_tiles(
+  before: Layout,
+  order: Permutation,
+  column_spans: [List<Span>],
+  row_spans: [List<Span>],
+) {
+  require column_spans.size == before.row_count() and row_spans.size == before.column_count()
+  require order.lines.end <= before.column_count()
+  require every row in 0..column_spans.size {
+    is_reordered(column_spans[row], before.column_spans[row], order)
+  }
+
+  require every column in 0..row_spans.size {
+    row_spans[column] == before.row_spans[order.source(column)]
+  }
+
+  claim every p: Position {
+    every q: Position {
+      if before.has(p) {
+        area_in(column_spans, row_spans, p).has(q)
+          == before.area_at(order.origin(:columns, p)).has(order.origin(:columns, q))
+      }
+    }
+  }
+
+  claim every p: Position {
+    if before.has(p) {
+      area_in(column_spans, row_spans, p).has(p)
+        and before.contains(area_in(column_spans, row_spans, p))
+    }
+  } by {
+    if before.has(p) {
+      is_covered(before, order.origin(:columns, p))
+      spec last = column_spans[p.row][p.column].end - 1
+      prove before.area_at(order.origin(:columns, p)).columns.has(order.source(last))
+    }
+  }
+
+  claim every p: Position {
+    every q: Position {
+      if before.has(p) and before.has(q) and area_in(column_spans, row_spans, p).has(q) {
+        area_in(column_spans, row_spans, q) == area_in(column_spans, row_spans, p)
+      }
+    }
+  } by {
+    if before.has(p) and before.has(q) and area_in(column_spans, row_spans, p).has(q) {
+      shares_cell(before, order.origin(:columns, p), order.origin(:columns, q))
+      follows_once(
+        column_spans[p.row][p.column],
+        column_spans[q.row][q.column],
+        before.area_at(order.origin(:columns, p)).columns,
+        order,
+      )
+    }
+  }
+}
+
+proof fn follows_once(a: Span, b: Span, before: Span, order: Permutation) {
+  require follows(a, before, order) and follows(b, before, order)
+  claim a == b
+
+  prove before.has(order.source(a.start)) and before.has(order.source(a.end - 1))
+  prove before.has(order.source(b.start)) and before.has(order.source(b.end - 1))
+}

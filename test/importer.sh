@@ -47,6 +47,8 @@ fn edit_at(edit grid: Grid<Paragraph>, from: Position, to: Position) {
   grid.split(from)
   grid.delete(:rows, from.row)
   grid.insert(:columns, to.column)
+  if grid.drop_places(:rows, 0).has(2) { grid.move(:rows, 0, 1, 2) }
+  grid.sort(:rows, 0, grid.row_count(), 0, :descending, paragraph => paragraph.indent)
   grid = Grid<Paragraph>.from_rows(grid.to_rows(), grid.blank, 100).0
 }
 

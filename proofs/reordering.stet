@@ -1,0 +1,77 @@
+// Lemmas about moving and sorting lines.
+
+part of mergegrid
+
+// A move tears exactly the cells that cross an end of the run or its new place, and don't cover all
+// that it affects.
+proof fn tearing_is_found_at_edges(at: Size, count: Size, before: Size) {
+  require count > 0 and at + count <= Size.largest() and not at <= before <= at + count
+
+  spec affected = Span(min(at, before), max(at + count, before))
+  claim every span: Span {
+    survives_move(span, at, count, before)
+      == (span.contains(affected)
+        or not (span.crosses(at) or span.crosses(at + count) or span.crosses(before)))
+  } by {
+    // The move joins lines that weren't next to each other at these three places.
+    spec start = affected.start
+    spec join = if before < at { before + count } else { before - count }
+    spec end = affected.end
+    if survives_move(span, at, count, before) {
+      fills_between(span, at, count, before, start - 1, start, join)
+      fills_between(span, at, count, before, join - 1, end - 1, end)
+      fills_between(span, at, count, before, start, join - 1, end - 1)
+      fills_between(span, at, count, before, start, join, end - 1)
+    }
+  }
+}
+
+proof fn fills_between(span: Span, at: Size, count: Size, before: Size, a: Int, b: Int, c: Int) {
+  require survives_move(span, at, count, before) and -1 <= a <= b <= c <= Size.largest()
+  claim if span.start <= source_of_move(a, at, count, before) < span.end
+      and span.start <= source_of_move(c, at, count, before) < span.end {
+    span.start <= source_of_move(b, at, count, before) < span.end
+  }
+}
+
+// Once lines are reordered, each cell's top left is the position that its content was handed to.
+proof fn heirs_become_anchors(before: Layout, after: Layout, axis: Axis, order: Permutation) {
+  require order.lines.end <= before.line_count(axis) and after.is_same_size(before)
+  require before.allows(axis, order)
+  require every p: Position {
+    every q: Position {
+      if after.has(p) {
+        after.area_at(p).has(q) == before.area_at(order.origin(axis, p)).has(order.origin(axis, q))
+      }
+    }
+  }
+
+  claim every p: Position {
+    if after.has(p) {
+      spec origin = order.origin(axis, p)
+      spec first = order.origin(axis, after.area_at(p).top_left())
+      before.has(origin)
+        and before.has(first)
+        and before.area_at(first) == before.area_at(origin)
+        and first == heir_of(before.area_at(origin), axis, order)
+        and after.is_anchor(p) == (origin == first)
+    }
+  } by {
+    if after.has(p) {
+      spec origin = order.origin(axis, p)
+      spec anchor = after.area_at(p).top_left()
+      spec heir = heir_of(before.area_at(origin), axis, order)
+      spec moved = heir.with_line(axis, order.target(heir.line(axis)))
+      layout.is_covered(after, p)
+      permutation.undoes_itself(order, p.line(axis))
+      permutation.undoes_itself(order, anchor.line(axis))
+      permutation.undoes_itself(order, heir.line(axis))
+      prove after.area_at(p).has(anchor)
+      layout.shares_cell(before, origin, order.origin(axis, anchor))
+      prove order.origin(axis, moved) == heir
+      prove after.area_at(p).has(moved)
+      prove order.target(heir.line(axis)) <= order.target(order.source(anchor.line(axis)))
+      prove moved == anchor
+    }
+  }
+}
