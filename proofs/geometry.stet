@@ -58,6 +58,24 @@ pub proof fn pieces_surround_the_hole(area: Area, hole: Area, p: Position, q: Po
   claim area.piece_at(p, hole).has(q) == (area.has(q) and side_of(hole, q) == side_of(hole, p))
 }
 
+pub proof fn other_axis_is_across(axis: Axis) { claim axis.other() != axis }
+
+pub proof fn a_cut_leaves_lines_out_of_both(span: Span, run: Span) {
+  claim is_cut(span, run)
+    == ((any line: Int { span.has(line) and run.has(line) })
+      and (any line: Int { span.has(line) and not run.has(line) })
+      and any line: Int { run.has(line) and not span.has(line) })
+
+  prove if span.overlaps(run) {
+    span.has(max(span.start, run.start)) and run.has(max(span.start, run.start))
+  }
+
+  prove span.has(span.start)
+    and span.has(span.end - 1)
+    and run.has(run.start)
+    and run.has(run.end - 1)
+}
+
 type Side = above | below | left | right | inside
 
 spec fn side_of(hole: Area, p: Position) -> Side {

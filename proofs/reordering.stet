@@ -2,6 +2,36 @@
 
 part of mergegrid
 
+// The claims of `move` rest on `source_of_move`, so this says what that does in a user's terms.
+pub proof fn moving_loses_no_line(
+  length: Size,
+  at: Size,
+  count: Size,
+  before: Size,
+  a: Size,
+  b: Size,
+) {
+  require at + count <= length and before <= length and a < b < length
+
+  spec from_a = source_of_move(a, at, count, before)
+  spec from_b = source_of_move(b, at, count, before)
+
+  // No line comes to two places, so with as many places as lines, none is lost.
+  claim 0 <= from_a < length and 0 <= from_b < length and from_a != from_b
+
+  // The run stays in its order, and so do the other lines.
+  spec is_a_moved = at <= from_a < at + count
+  spec is_b_moved = at <= from_b < at + count
+  claim if is_a_moved == is_b_moved { from_a < from_b }
+
+  // The other lines are ahead of the run just if they were ahead of line `before`.
+  claim if is_b_moved and not is_a_moved { from_a < before }
+  claim if is_a_moved and not is_b_moved { from_b >= before }
+  claim if count > 0 {
+    source_of_move(start_after_move(at, count, before), at, count, before) == at
+  }
+}
+
 // A move tears exactly the cells that cross an end of the run or its new place, and don't cover all
 // that it affects.
 proof fn tearing_is_found_at_edges(at: Size, count: Size, before: Size) {
