@@ -245,9 +245,36 @@ fn key_of(text: Str, salt: Int) -> Int? {
   if key == 0 { none } else { key }
 }
 
-test "a run is sorted, or refused, as it is in the model" (axis: Axis, seed: u64) {
+// A table whose cells are nested several deep, which random merges seldom are. The cells of each
+// line across it divide those of the one before. Its model is turned, as for `merged_along`.
+fn nested_along(axis: Axis, edit rng: random.Rng) -> (Grid<Text>, Model) {
+  length = 16
+  size = Position(6, 6).with_line(axis, length)
+  var (grid, model) = numbered(size.row, size.column, "g")
+  var edges: List<Int> = [0, length]
+  for across in 0..5 {
+    for _ in 0..=across { edges.push_unique(rng.below(length)) }
+    edges.sort()
+    for i in 1..edges.size {
+      from = Position(across, across).with_line(axis, edges[i - 1])
+      to = from.with_line(axis, edges[i] - 1)
+      grid.merge(grid.select(from, to), texts => texts.join("+"))
+      _ = model.merge(single(from.row, from.column), single(to.row, to.column))
+    }
+  }
+
+  turn(edit model, axis)
+  (grid, model)
+}
+
+test "a run is sorted, or refused, as it is in the model" (axis: Axis, is_nested: Bool, seed: u64) {
   var rng = random.new(seed)
-  var (grid, model) = merged_along(axis, 14, edit rng)
+  var (grid, model) = if is_nested {
+    nested_along(axis, edit rng)
+  } else {
+    merged_along(axis, 14, edit rng)
+  }
+
   for salt in 0..12 {
     is_whole = rng.below(2) == 0
     at = if is_whole { 0 } else { rng.below(model.height + 2) - 1 }
