@@ -45,6 +45,19 @@ fn main() {
   show_move("Left", grid, grid.neighbor(cursor, :left))
   show_move("Tab", grid, grid.next_cell(cursor))
   show_move("Shift-Tab from the corner", grid, grid.previous_cell(Position(0, 0)))
+
+  // The garden can't go between the two columns of the merged cells.
+  Console.print("\nThe garden can be dropped before columns {grid.drop_places(:columns, at: 3)}")
+  grid.move(:columns, at: 3, count: 1, before: 1)
+  grid.sort(
+    :rows,
+    at: 1,
+    count: 4,
+    key_line: 0,
+    :descending,
+    time => time.replace(":", "").to_int(),
+  )
+  show("It's moved beside the times, and the latest session comes first:", grid)
 }
 
 fn show_move(key: Str, grid: Grid<Text>, destination: Position?) {

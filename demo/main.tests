@@ -22,6 +22,21 @@ test "the demo ends with the timetable that its steps describe" {
     Left leads to row 3, column 0: 11:00
     Tab leads to row 3, column 3: Picnic
     Shift-Tab from the corner leads nowhere
+
+    The garden can be dropped before columns [0, 1, 3, 4]
+
+    It's moved beside the times, and the latest session comes first:
+    +---------+---------+---------+---------+
+    | Time    | Garden  | Hall    | Studio  |
+    +---------+---------+---------+---------+
+    | 12:00   |         | Panel, Q&A        |
+    +---------+---------+-------------------+
+    | 11:00   | Picnic  | Panel, Q&A        |
+    +---------+---------+---------+---------+
+    | 10:00   |         |         |         |
+    +---------+---------+---------+---------+
+    | 9:30    |         | Keynote |         |
+    +---------+---------+---------+---------+
     """
 
   expect printed.ends_with("{ending}\n")
