@@ -22,7 +22,6 @@ pub fn sorted_lines(ranks: [Int], ties: [Span]) -> List<Size> {
   var order: List<Size> = List.filled_by(ranks.size, line => line)
   runs = nested_runs(ties)
   for left, run in reverse runs {
-    invariant order.size == ranks.size and is_order(order) and keeps_cells_together(order, ties)
     invariant every i in 0..left { has_groups_in_place(order, runs[i], ties) }
 
     sort_groups(edit order, run, ranks, ties)
@@ -139,9 +138,6 @@ fn group_ranks(order: [Size], run: Span, ranks: [Int], ties: [Span]) -> List<Int
 
   var line_ranks = List<Int>(), rank = 0
   for place in run.start..run.end {
-    invariant line_ranks.size == place - run.start and changes_at_seams(line_ranks, run, ties)
-    invariant place == run.start or rank == line_ranks[line_ranks.size - 1]
-
     if is_seam(ties, run, place) { rank = ranks[order[place]] }
     line_ranks.push(rank)
   }

@@ -375,20 +375,8 @@ pub fn Layout.first_torn(self, axis: Axis, lines: Span, edges: [Size]) -> Area? 
 
   var first: Area? = none
   for done, edge in edges {
-    invariant if first is some(area) { @has_area(area) and is_torn(area.lines(axis), lines, edges) }
-    invariant every p: Position {
-      if @has(p) and is_torn(@area_at(p).lines(axis), lines, edges[..done]) {
-        first is some(area) and not @area_at(p).top_left().is_before(area.top_left())
-      }
-    }
-
-    proof is_found_at_edge(self, axis, edge)
     if edge >= @line_count(axis) { continue }
     for across in 0..@line_count(axis.other()) {
-      invariant if first is some(area) {
-        @has_area(area) and is_torn(area.lines(axis), lines, edges)
-      }
-
       invariant every p: Position {
         if @has(p) {
           spec span = @area_at(p).lines(axis)
@@ -425,20 +413,13 @@ pub fn Layout.tie_at(self, axis: Axis, lines: Span, edge: Size) -> Span {
     if lines.contains(other) and @is_covered_at(axis, edge, other) { result.contains(other) }
   }
 
-  proof is_found_at_edge(self, axis, edge)
   if edge == @line_count(axis) { return lines }
   var tie = lines
   for across in 0..@line_count(axis.other()) {
-    invariant lines.contains(tie)
-    invariant (edge == lines.start or tie.start < edge) and (edge == lines.end or edge < tie.end)
     invariant every p: Position {
       if @has(p) and @area_at(p).lines(axis).crosses(edge) and p.line(axis.other()) < across {
         @area_at(p).lines(axis).contains(tie)
       }
-    }
-
-    invariant every other: Span {
-      if lines.contains(other) and @is_covered_at(axis, edge, other) { tie.contains(other) }
     }
 
     span = @area_at(Position(across, across).with_line(axis, edge)).lines(axis)
@@ -517,7 +498,6 @@ fn reorder_spans(edit line: List<Span>, order: Permutation) {
   old_spans = copy line[start..end]
   var first = start
   while first < end {
-    invariant start <= first <= end and line.size == old line.size
     invariant every i in 0..line.size {
       if start <= i < first {
         follows(line[i], (old line)[order.source(i)], order)
@@ -533,13 +513,10 @@ fn reorder_spans(edit line: List<Span>, order: Permutation) {
 
     cell = old_spans[order.source(first) - start]
     var next = first + 1
-    while next < end and cell.has(order.source(next)) {
-      invariant first < next <= end and every i in first..next { cell.has(order.source(i)) }
+    while next < end and cell.has(order.source(next)) { next += 1 }
 
-      next += 1
-    }
-
-    proof cell_is_found_whole(old line, order, first, next)
+    // The order keeps the cell's lines together, so this stretch is all of them.
+    prove follows(Span(first, next), cell, order)
     line[first..next].fill(Span(first, next))
     first = next
   }

@@ -20,18 +20,9 @@ pub fn Permutation.new(lines: Span, take sources: List<Size>) -> Permutation {
   }
 
   var targets: List<Size> = List.filled(sources.size, 0)
-  for place, source in sources {
-    invariant every done in 0..place { targets[sources[done]] == done }
-
-    targets[source] = place
-  }
+  for place, source in sources { targets[source] = place }
 
   proof pigeonhole_in_range(sources, source => source, 0, sources.size)
-  prove every line in 0..sources.size {
-    targets[line] < sources.size and sources[targets[line]] == line
-  } by {
-    prove sources.find(line) is some(place) and targets[line] == place
-  }
 
   Permutation { lines, sources, targets }
 }
@@ -77,9 +68,6 @@ pub fn Permutation.first_of(self, span: Span) -> Size {
 
   var first = span.start
   for line in span.start + 1..min(span.end, @lines.end) {
-    invariant span.has(first) and @lines.has(first)
-    invariant every seen in span.start..line { @target(first) <= @target(seen) }
-
     if @target(line) < @target(first) { first = line }
   }
 
@@ -95,7 +83,6 @@ pub fn Permutation.apply<T>(self, edit items: List<T>) {
   // These describe what's left to do. Each swap puts one item in its place, and displaces another.
   var sources = copy @sources, targets = copy @targets
   for place in 0..@lines.size() {
-    invariant sources.size == @lines.size() and targets.size == @lines.size()
     invariant are_inverse(sources, targets, place)
     invariant every i in 0..items.size {
       spec is_waiting = @lines.start + place <= i < @lines.end
@@ -139,6 +126,7 @@ spec fn are_inverse(a: [Size], b: [Size], from: Size) -> Bool {
     and every i in from..a.size { from <= b[i] < a.size and a[b[i]] == i }
 }
 
+// Each line goes to one place, and each place gets one line.
 pub proof fn undoes_itself(order: Permutation, line: Int) {
   claim order.source(order.target(line)) == line and order.target(order.source(line)) == line
   claim order.lines.has(order.source(line)) == order.lines.has(line)

@@ -57,7 +57,6 @@ pub fn Grid.move(edit self, axis: Axis, at: Int, count: Size, before: Int) -> ig
     order.source(place) == source_of_move(place, at, count, before)
   }
 
-  prove @layout.allows(axis, order)
   @reorder(axis, order)
   if before < at { before } else { before - count }
 }

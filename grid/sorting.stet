@@ -120,10 +120,6 @@ fn Grid.contents_along(self, axis: Axis, run: Span, across: Size) -> List<read T
 
   var contents = List<read T>()
   for line in run.start..run.end {
-    invariant contents.size == line - run.start and every i, content in contents {
-      identical(content, @content(Position(across, across).with_line(axis, run.start + i)))
-    }
-
     // An index that only `sort` reaches can't be proved to be in range, so this uses `cell_at`.
     cell = @cell_at(Position(across, across).with_line(axis, line)) else never
     contents.push(cell.content)

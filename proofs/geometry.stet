@@ -65,15 +65,6 @@ pub proof fn a_cut_leaves_lines_out_of_both(span: Span, run: Span) {
     == ((any line: Int { span.has(line) and run.has(line) })
       and (any line: Int { span.has(line) and not run.has(line) })
       and any line: Int { run.has(line) and not span.has(line) })
-
-  prove if span.overlaps(run) {
-    span.has(max(span.start, run.start)) and run.has(max(span.start, run.start))
-  }
-
-  prove span.has(span.start)
-    and span.has(span.end - 1)
-    and run.has(run.start)
-    and run.has(run.end - 1)
 }
 
 type Side = above | below | left | right | inside

@@ -81,18 +81,12 @@ proof fn sorting_keeps_cells_together(
   require keeps_cells_together(before, ties)
   claim keeps_cells_together(after, ties)
 
-  prove keeps_sides(before, run.start) and keeps_sides(before, run.end)
-  prove every place, line in before { run.has(place) == run.has(line) }
-  prove every place, line in after { run.has(place) == run.has(line) }
   prove every cell: Span {
     if fits_ties(cell, ties) { is_together(after, cell) }
   } by {
     if fits_ties(cell, ties) {
-      if cell.contains(run) or not cell.overlaps(run) {
-        prove every place, line in after { cell.has(line) == cell.has(before[place]) }
-      } else {
-        prove crosses_no_seam(cell, run, ties)
-        prove not cell.crosses(run.start) and not cell.crosses(run.end)
+      // A cell that covers the run, or misses it, has the same places as before.
+      if cell.overlaps(run) and not cell.contains(run) {
         inner_cell_stays_together(before, after, run, ties, ranks, sources, cell)
       }
     }
@@ -122,15 +116,12 @@ proof fn inner_cell_stays_together(
     }
   } by {
     if cell.has(after[a]) and cell.has(after[c]) {
-      prove run.has(a) and run.has(c)
       spec i = sources[a - run.start]
-      spec j = sources[b - run.start]
       spec k = sources[c - run.start]
-      prove cell.has(before[run.start + i]) and cell.has(before[run.start + k])
       seam_between(ranks, run, ties, min(i, k), max(i, k))
+
+      // There's no seam inside the cell.
       prove ranks[i] == ranks[k]
-      prove i < j < k
-      prove cell.has(before[run.start + j])
     }
   }
 }

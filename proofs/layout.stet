@@ -184,21 +184,6 @@ proof fn crop_tiles(layout: Layout, area: Area) {
   }
 }
 
-// A cell that crosses an edge is found by looking along the line after that edge.
-proof fn is_found_at_edge(layout: Layout, axis: Axis, edge: Size) {
-  claim every p: Position {
-    if layout.has(p) and layout.area_at(p).lines(axis).crosses(edge) {
-      layout.has(p.with_line(axis, edge))
-        and layout.area_at(p.with_line(axis, edge)) == layout.area_at(p)
-    }
-  } by {
-    if layout.has(p) and layout.area_at(p).lines(axis).crosses(edge) {
-      is_covered(layout, p)
-      shares_cell(layout, p, p.with_line(axis, edge))
-    }
-  }
-}
-
 // Whether `span` has exactly the places that the lines of `before` went to.
 spec fn follows(span: Span, before: Span, order: Permutation) -> Bool {
   every place: Int { span.has(place) == before.has(order.source(place)) }
@@ -213,27 +198,6 @@ spec fn is_reordered(line: [Span], before: [Span], order: Permutation) -> Bool {
   line.size == before.size
     and order.lines.end <= line.size
     and every i in 0..line.size { follows(line[i], before[order.source(i)], order) }
-}
-
-// A cell has no lines in the new order beyond one unbroken stretch of them.
-proof fn cell_is_found_whole(line: [Span], order: Permutation, first: Size, next: Size) {
-  require order.lines.end <= line.size
-  require can_reorder(line, order) and not line[order.lines.start].contains(order.lines)
-  require order.lines.start <= first < next <= order.lines.end
-
-  spec cell = line[order.source(first)]
-
-  require every i in first..next { cell.has(order.source(i)) }
-  require first == order.lines.start or not line[order.source(first - 1)].has(order.source(first))
-  require next == order.lines.end or not cell.has(order.source(next))
-
-  claim follows(Span(first, next), cell, order)
-
-  prove cell.has(order.source(first)) and order.lines.has(order.source(first))
-  prove not is_cut(cell, order.lines) and order.keeps_together(cell)
-  prove if cell.has(order.lines.start) { line[order.lines.start] == cell }
-  prove order.lines.contains(cell)
-  prove not cell.has(order.source(first - 1)) and not cell.has(order.source(next))
 }
 
 proof fn rows_can_be_reordered(layout: Layout, order: Permutation) {
@@ -301,7 +265,6 @@ proof fn reordering_tiles(
     }
   } by {
     if before.has(p) and before.has(q) and area_in(column_spans, row_spans, p).has(q) {
-      shares_cell(before, order.origin(:columns, p), order.origin(:columns, q))
       follows_once(
         column_spans[p.row][p.column],
         column_spans[q.row][q.column],
@@ -315,7 +278,4 @@ proof fn reordering_tiles(
 proof fn follows_once(a: Span, b: Span, before: Span, order: Permutation) {
   require follows(a, before, order) and follows(b, before, order)
   claim a == b
-
-  prove before.has(order.source(a.start)) and before.has(order.source(a.end - 1))
-  prove before.has(order.source(b.start)) and before.has(order.source(b.end - 1))
 }

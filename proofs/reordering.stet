@@ -89,19 +89,12 @@ proof fn heirs_become_anchors(before: Layout, after: Layout, axis: Axis, order: 
   } by {
     if after.has(p) {
       spec origin = order.origin(axis, p)
-      spec anchor = after.area_at(p).top_left()
       spec heir = heir_of(before.area_at(origin), axis, order)
       spec moved = heir.with_line(axis, order.target(heir.line(axis)))
-      layout.is_covered(after, p)
-      permutation.undoes_itself(order, p.line(axis))
-      permutation.undoes_itself(order, anchor.line(axis))
-      permutation.undoes_itself(order, heir.line(axis))
-      prove after.area_at(p).has(anchor)
-      layout.shares_cell(before, origin, order.origin(axis, anchor))
       prove order.origin(axis, moved) == heir
-      prove after.area_at(p).has(moved)
-      prove order.target(heir.line(axis)) <= order.target(order.source(anchor.line(axis)))
-      prove moved == anchor
+
+      // No line of the cell comes before the heir's.
+      prove moved == after.area_at(p).top_left()
     }
   }
 }
