@@ -1,17 +1,21 @@
 # Notes
 
+## Open question
+What should a merge across by rows do with a cell that covers several of those rows? The ticket makes each row one cell, and has no such case. But that would tear the tall cell, and its content would go to several rows or be missing from some, against rule 4. So for now the rows that it ties become one cell together, just as when each row is merged by itself. Such a cell can be as large as the whole selection. The other choices are to refuse with `WouldTear`, or to split the tall cell first. The same goes for a wide cell, by columns.
+
 ## Rules that must always hold
 1. Every position is covered by exactly one rectangular cell.
 2. A selection expands to the smallest rectangle that cuts through no cell.
 3. Deleting a row or a column keeps the content of any cell that also extends into a surviving one. Inserting loses nothing.
-4. A merge hands me the content of every cell that it joins, once each, in reading order. Merging and splitting leave the other cells alone.
+4. A merge hands me the content of every cell that it joins, once each, in reading order. So does a merge across, for each cell that it makes. Merging and splitting leave the other cells alone.
 5. A pasted table arrives exactly as it was, and only the cells that it covers completely are lost.
 6. Building from uneven rows loses no cell, and tells me of every repair.
-7. An edit that's refused changes nothing. That includes a move or a sort.
+7. An edit that's refused changes nothing. That includes a move, a sort, and a merge across whose `combine` fails on a later line.
 8. A grid that has rows comes back from `to_rows` and `from_rows` just as it was, with no repairs.
 9. An imported cell begins in the row and column where HTML's rules put it, once any span less than 1 has become 1.
 10. Moving and sorting only reorder whole lines: every position takes its content along, and shares a cell with exactly the same others as before.
 11. A move is refused only if it's outside the grid or would tear a cell, and the drop places are exactly those that succeed.
+12. A merge across changes no cell outside the expanded selection, nor the grid's size or blank.
 
 ## Other rules
 - A paste trims a merged cell that it covers partly, as a deleted row would, and the cell keeps its content.
