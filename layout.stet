@@ -199,6 +199,22 @@ fn Layout.hull_of_cells(self, area: Area) -> Area {
   hull
 }
 
+// Divides an area into bands of whole rows, or of whole columns, that are as thin as they can be
+// without cutting through a cell. Returns them in order.
+pub fn Layout.bands(self, area: Area, axis: Axis) -> List<Area> {
+  require @contains(area)
+  proved require @cuts_no_cell(area)
+
+  var bands = List<Area>(), line = area.lines(axis).start
+  while line < area.lines(axis).end {
+    band = @expand(area.with_lines(axis, Span.at(line)))
+    bands.push(band)
+    line = band.lines(axis).end
+  }
+
+  bands
+}
+
 // Makes an area one cell.
 pub fn Layout.join(edit self, area: Area) {
   require @contains(area)

@@ -75,10 +75,36 @@ pub fn Grid.merge<T: Owned + Copy, E>(
   }
 
   area = @expand(selection)
-  if area == @layout.area_at(area.top_left()) { return area }
+  if @is_one_cell(area) { return area }
   content = combine(@contents_in(area))
   @put(area, content)
   area
+}
+
+// Expands the selection, and makes each of its rows one cell, or each of its columns. Lines that
+// share a cell become one cell together. Returns the areas of the cells that now fill the
+// selection, in reading order.
+//
+// `combine` is called as for `merge`, once for each new cell and in that same order. If any call
+// fails, the grid is left as it was.
+pub fn Grid.merge_across<T: Owned + Copy, E>(
+  edit self,
+  selection: Area,
+  axis: Axis,
+  combine: fn([T]) -> T fails E,
+) -> ignorable List<Area> fails OutOfBounds | E {
+  bands = @layout.bands(@expand(selection), axis)
+
+  // Every content is made before any is stored, since a later one may fail.
+  contents = bands.map(band => {
+    if @is_one_cell(band) { none } else { some(combine(@contents_in(band))) }
+  })
+
+  for i, content in take contents {
+    if take content is some(combined) { @put(bands[i], combined) }
+  }
+
+  bands
 }
 
 // Splits the cell that covers a position into single cells, and returns the area that it had. The
@@ -107,6 +133,12 @@ pub fn Grid.split(edit self, position: Position) -> ignorable Area fails OutOfBo
   area = @layout.area_at(position)
   @layout.separate(area)
   area
+}
+
+fn Grid.is_one_cell(self, area: Area) -> Bool {
+  require @contains(area)
+
+  area == @layout.area_at(area.top_left())
 }
 
 // The contents of the cells that begin in an area, in reading order.
