@@ -150,6 +150,53 @@ test "a grid agrees with a plain list of rectangles" (seed: u64) {
   }
 }
 
+data Refused {}
+
+test "a selection is merged across, or refused, as it is in the model" (axis: Axis, seed: u64) {
+  var rng = random.new(seed)
+  var (grid, model) = numbered(rng.below(8), rng.below(8), "g")
+  for _ in 0..rng.below(16) { edit_both(edit grid, edit model, edit rng, :merge) }
+  for _ in 0..8 {
+    // These may be one past the last row or column.
+    from = Position(rng.below(model.height + 1), rng.below(model.width + 1))
+    to = Position(rng.below(model.height + 1), rng.below(model.width + 1))
+    refused_call = rng.below(6)
+    var merged = copy grid, merged_model = copy model, asked = List<List<Text>>()
+    areas: List<Area>? = merged.merge_across(Area.at(from).hull(Area.at(to)), axis, texts => {
+      asked.push(copy texts)
+      if asked.size == refused_call { fail Refused {} }
+      texts.join("+")
+    }) catch _ {
+      none
+    }
+
+    rect = model.select(single(from.row, from.column), single(to.row, to.column)) else {
+      expect areas is none and asked.is_empty() and merged == grid
+      continue
+    }
+
+    slices = model.slices_of(rect, axis is :rows)
+    joined = slices.map(slice => model.texts_in(slice)).filter(texts => texts.size > 1)
+    if 1 <= refused_call <= joined.size {
+      expect areas is none and asked == joined[..refused_call] and merged == grid
+      continue
+    }
+
+    expect areas.map(found => found.map(rect_of)) == slices and asked == joined
+    for slice in slices { merged_model.join(slice) }
+    expect_same(merged, merged_model)
+
+    // It does just what one merge for each line does.
+    var one_by_one = copy grid
+    area = grid.select(from, to)
+    for line in area.lines(axis).start..area.lines(axis).end {
+      one_by_one.merge(area.with_lines(axis, Span.at(line)), texts => texts.join("+"))
+    }
+
+    expect merged == one_by_one
+  }
+}
+
 // A table with cells of any size, which are mostly long along one axis. Its model is transposed if
 // that's :columns, so that the model only has to reorder rows.
 fn merged_along(axis: Axis, max_lines: Int, edit rng: random.Rng) -> (Grid<Text>, Model) {

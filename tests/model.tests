@@ -82,11 +82,37 @@ pub fn Model.set(edit self, row: Int, column: Int, text: Str) -> Bool {
 
 pub fn Model.merge(edit self, a: Rect, b: Rect) -> Bool {
   rect = @select(a, b) else return false
-  text = @tiles.filter(tile => rect.contains(tile.rect)).map(tile => tile.text).join("+")
+  @join(rect)
+  true
+}
+
+// The contents of the tiles inside a rectangle, in reading order.
+pub fn Model.texts_in(self, rect: Rect) -> List<Text> {
+  @tiles.filter(tile => rect.contains(tile.rect)).map(tile => tile.text)
+}
+
+pub fn Model.join(edit self, rect: Rect) {
+  text = @texts_in(rect).join("+")
   @tiles.retain(tile => not rect.contains(tile.rect))
   @tiles.push(Tile { rect, text })
   @tidy()
-  true
+}
+
+// Cuts a rectangle between each two rows, or each two columns, wherever no tile is in the way.
+pub fn Model.slices_of(self, rect: Rect, is_by_rows: Bool) -> List<Rect> {
+  var slices = List<Rect>(), rest = rect
+  for edge in 0..=max(@height, @width) {
+    slice = if is_by_rows { Rect { ..rest, bottom: edge } } else { Rect { ..rest, right: edge } }
+    if slice.top >= slice.bottom or slice.left >= slice.right or not rect.contains(slice) {
+      continue
+    }
+
+    if @tiles.any(tile => slice.overlaps(tile.rect) and not slice.contains(tile.rect)) { continue }
+    slices.push(slice)
+    rest = if is_by_rows { Rect { ..rest, top: edge } } else { Rect { ..rest, left: edge } }
+  }
+
+  slices
 }
 
 pub fn Model.split(edit self, row: Int, column: Int) -> Bool {
