@@ -213,12 +213,53 @@ fn move_and_sort() {
   }
 }
 
+// Merges all of a table across, and checks that every content is in one of `expected` cells.
+fn merge_all_across(edit grid: Grid<Text>, axis: Axis, expected: Size) {
+  bounds = grid.bounds() else panic("the table is empty")
+  letters = letter_count(grid)
+  timed("merge across {axis.name}", () => {
+    grid.merge_across(bounds, axis, texts => texts.join("")).size == expected
+  })
+
+  if grid.cells().size != expected or letter_count(grid) != letters {
+    fail WrongAnswer { step: "merge across" }
+  }
+}
+
+fn letter_count(grid: Grid<Text>) -> Int { grid.cells().sum(cell => cell.content.size) }
+
+fn merge_across(axis: Axis) {
+  for length in [1, 2, 1000, 500_000, 1_000_000] {
+    var grid = shuffled(axis, length, "with nothing merged")
+    merge_all_across(edit grid, axis, length)
+  }
+
+  // Each line is tied to the next, so that they all become one cell.
+  length = 500_000
+  var grid = shuffled(axis, length, "tied in a chain")
+  for line in 0..length - 1 { tie(edit grid, axis, line, line + 1, line % 2) }
+  merge_all_across(edit grid, axis, 1)
+
+  // This would take many minutes if a small selection cost time for the rest of the table.
+  grid = shuffled(axis, length, "with nothing merged")
+  timed("merge across, two lines at a time", () => {
+    var cell_count = 0
+    for line in 0..length by 2 {
+      pair = grid.select(position(axis, line, 0), position(axis, line + 1, 1))
+      cell_count += grid.merge_across(pair, axis, texts => texts.join("")).size
+    }
+
+    cell_count == length
+  })
+}
+
 fn main() {
   edit_bricks(1000, 1000)
   edit_bricks(2, 500_000)
   edit_bricks(250_000, 4)
   import_overlaps()
   move_and_sort()
+  for axis in Axis.all { merge_across(axis) }
 
   Console.print("A cell that's typed into")
   timed("append 1,000,000 letters", () => {
