@@ -204,10 +204,19 @@ fn Layout.hull_of_cells(self, area: Area) -> Area {
 pub fn Layout.bands(self, area: Area, axis: Axis) -> List<Area> {
   require @contains(area)
   proved require @cuts_no_cell(area)
+  claim @are_bands(result, area, axis, area.lines(axis).end)
+  claim result.all(band => @contains(band))
+  claim terminates
 
   var bands = List<Area>(), line = area.lines(axis).start
   while line < area.lines(axis).end {
+    invariant area.lines(axis).start <= line <= area.lines(axis).end
+    invariant @are_bands(bands, area, axis, line)
+    invariant @is_clear_at(area, axis, line)
+    decreases area.lines(axis).end - line
+
     band = @expand(area.with_lines(axis, Span.at(line)))
+    proof band_begins_at_clear_edge(self, area, axis, line, band)
     bands.push(band)
     line = band.lines(axis).end
   }
@@ -644,6 +653,42 @@ pub spec fn Layout.lists_row(self, areas: [Area], row: Int, end: Int) -> Bool {
     })
     and every p: Position {
       if p.row == row and p.column < end and @has(p) and @is_anchor(p) { areas.has(@area_at(p)) }
+    }
+}
+
+// Whether no cell of an area crosses an edge.
+spec fn Layout.is_clear_at(self, area: Area, axis: Axis, edge: Int) -> Bool {
+  every p: Position {
+    if @has(p) and area.has(p) { not @area_at(p).lines(axis).crosses(edge) }
+  }
+}
+
+// What one row or column of an area expands to.
+pub spec fn Layout.band_at(self, area: Area, axis: Axis, line: Int) -> Area {
+  require @contains(area) and area.lines(axis).has(line)
+
+  @expand(area.with_lines(axis, Span.at(line)))
+}
+
+// Whether these are the bands of an area's lines before line `end`, in order.
+pub spec fn Layout.are_bands(self, bands: [Area], area: Area, axis: Axis, end: Int) -> Bool {
+  (every band in bands { @is_band(band, area, axis) and band.lines(axis).end <= end })
+    and (every j in 0..bands.size {
+      every i in 0..j { bands[i].lines(axis).end <= bands[j].lines(axis).start }
+    })
+    and every line in area.lines(axis).start..end {
+      any band in bands { band.lines(axis).has(line) }
+    }
+}
+
+// Whether `band` is some whole lines of an area, and is what each of those expands to.
+spec fn Layout.is_band(self, band: Area, area: Area, axis: Axis) -> Bool {
+  @contains(area)
+    and area.contains(band)
+    and band.lines(axis.other()) == area.lines(axis.other())
+    and @cuts_no_cell(band)
+    and every line in band.lines(axis).start..band.lines(axis).end {
+      @band_at(area, axis, line) == band
     }
 }
 

@@ -14,6 +14,12 @@ pub fn merge_lines(edit grid: Grid<Text>, selection: Area) -> Area {
   grid.merge(selection, lines => if lines.size > 3 { fail TooLong {} } else { lines.join("\n") })
 }
 
+pub fn merge_lines_across(edit grid: Grid<Text>, selection: Area, axis: Axis) -> List<Area> {
+  grid.merge_across(selection, axis, lines => {
+    if lines.size > 3 { fail TooLong {} } else { lines.join("\n") }
+  })
+}
+
 pub fn type_into(edit grid: Grid<Text>, position: Position, typed: Str) {
   grid.update(position, (edit text) => text.add(typed))
 }

@@ -93,15 +93,78 @@ pub fn Grid.merge_across<T: Owned + Copy, E>(
   axis: Axis,
   combine: fn([T]) -> T fails E,
 ) -> ignorable List<Area> fails OutOfBounds | E {
-  bands = @layout.bands(@expand(selection), axis)
+  claim if fails { identical(self, old self) }
+  claim identical(@blank, old @blank) and @is_same_size(old self)
+  claim (fails OutOfBounds) == not (old self).contains(selection)
+
+  // Inside the grid, only `combine` can refuse it.
+  claim if (old self).contains(selection) {
+    spec area = (old self).expand(selection)
+    succeeds == every line in area.lines(axis).start..area.lines(axis).end {
+      spec joined = (old @layout).band_at(area, axis, line)
+      joined == (old self).area(joined.top_left())
+        or combine((old self).contents_in(joined)) succeeds
+    }
+  }
+
+  // Each line ends up in the cell that a merge of just that line would make.
+  claim if succeeds {
+    spec area = (old self).expand(selection)
+    every p: Position {
+      if area.has(p) {
+        spec joined = (old @layout).band_at(area, axis, p.line(axis))
+        @area(p) == joined
+          and if joined == (old self).area(p) {
+            identical(@content(p), (old self).content(p))
+          } else {
+            identical(@content(p), combine((old self).contents_in(joined)))
+          }
+      } else if @has(p) {
+        @has_same_cell(old self, p)
+      }
+    }
+  }
+
+  // No cell is torn apart, so no content has to be shared out or dropped.
+  claim every p: Position {
+    if @has(p) { @area(p).contains((old self).area(p)) }
+  }
+
+  // The result has each cell of the selection once, in reading order.
+  claim if succeeds {
+    spec area = (old self).expand(selection)
+    (every cell in result { area.contains(cell) and @layout.has_area(cell) })
+      and (every i in 1..result.size { result[i - 1].top_left().is_before(result[i].top_left()) })
+      and every p: Position {
+        if area.has(p) { result.has(@area(p)) }
+      }
+  }
+
+  spec before = self
+  area = @expand(selection)
+  bands = @layout.bands(area, axis)
+  prove every p: Position {
+    if area.has(p) {
+      any band in bands { band.has(p) }
+    }
+  } by {
+    if area.has(p) {
+      prove any band in bands { band.lines(axis).has(p.line(axis)) }
+    }
+  }
 
   // Every content is made before any is stored, since a later one may fail.
   contents = bands.map(band => {
     if @is_one_cell(band) { none } else { some(combine(@contents_in(band))) }
   })
 
-  for i, content in take contents {
-    if take content is some(combined) { @put(bands[i], combined) }
+  @put_each(bands, contents)
+  prove every band in bands {
+    every p: Position {
+      if band.has(p) {
+        @area(p) == band and band == before.layout.band_at(area, axis, p.line(axis))
+      }
+    }
   }
 
   bands
@@ -167,4 +230,41 @@ fn Grid.put(edit self, area: Area, take content: T) {
   @layout.join(area)
   matrix.fill(edit @contents, area.rows, area.columns, @blank)
   @contents[area.rows.start][area.columns.start] = content
+}
+
+// Replaces the cells of each area with one cell, unless there's no content for it.
+fn Grid.put_each(edit self, areas: [Area], take contents: List<T?>) {
+  require contents.size == areas.size and areas.all(area => @contains(area))
+  proved require every area in areas { @is_selectable(area) }
+  proved require every j in 0..areas.size {
+    every i in 0..j { not areas[i].overlaps(areas[j]) }
+  }
+
+  claim @has_put(old self, areas, old contents, areas.size)
+
+  for i, content in take contents {
+    invariant @has_put(old self, areas, old contents, i)
+
+    if take content is some(combined) { @put(areas[i], combined) }
+  }
+}
+
+// Whether the first `count` areas have been given their contents, and nothing else has changed.
+spec fn Grid.has_put(self, before: Grid<T>, areas: [Area], contents: [T?], count: Int) -> Bool {
+  @is_same_size(before)
+    and identical(@blank, before.blank)
+    and (every i in 0..count {
+      every p: Position {
+        if areas[i].has(p) {
+          if contents[i] is some(content) {
+            @has(p) and @area(p) == areas[i] and identical(@content(p), content)
+          } else {
+            @has_same_cell(before, p)
+          }
+        }
+      }
+    })
+    and every p: Position {
+      if @has(p) and (every i in 0..count { not areas[i].has(p) }) { @has_same_cell(before, p) }
+    }
 }

@@ -60,6 +60,16 @@ pub proof fn pieces_surround_the_hole(area: Area, hole: Area, p: Position, q: Po
 
 pub proof fn other_axis_is_across(axis: Axis) { claim axis.other() != axis }
 
+pub proof fn a_line_is_a_row_or_a_column(area: Area, line: Size, p: Position) {
+  require line < Size.largest()
+  claim p.line(:rows) == p.row and p.line(:columns) == p.column
+  claim area.lines(:rows) == area.rows and area.lines(:columns) == area.columns
+  claim area.with_lines(:rows, Span.at(line)).has(p)
+    == (p.row == line and area.columns.has(p.column))
+  claim area.with_lines(:columns, Span.at(line)).has(p)
+    == (p.column == line and area.rows.has(p.row))
+}
+
 pub proof fn a_cut_leaves_lines_out_of_both(span: Span, run: Span) {
   claim is_cut(span, run)
     == ((any line: Int { span.has(line) and run.has(line) })

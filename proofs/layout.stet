@@ -34,6 +34,36 @@ pub proof fn outside_stays_outside(layout: Layout, area: Area) {
   }
 }
 
+// A line just after an edge that no cell crosses expands to the band that begins there.
+proof fn band_begins_at_clear_edge(
+  layout: Layout,
+  area: Area,
+  axis: Axis,
+  first: Size,
+  band: Area,
+) {
+  require layout.contains(area) and layout.cuts_no_cell(area) and area.lines(axis).has(first)
+  require layout.is_clear_at(area, axis, first)
+  require band == layout.band_at(area, axis, first)
+  claim band.lines(axis).start == first and layout.is_band(band, area, axis)
+  claim layout.is_clear_at(area, axis, band.lines(axis).end)
+
+  prove layout.cuts_no_cell(area.with_lines(axis, Span(first, area.lines(axis).end)))
+  prove band.lines(axis).start == first and area.contains(band)
+
+  outside_stays_outside(layout, band)
+  prove every line in first..band.lines(axis).end { layout.band_at(area, axis, line) == band } by {
+    spec other = layout.band_at(area, axis, line)
+    prove band.contains(other)
+    outside_stays_outside(layout, other)
+
+    // Otherwise the lines before it would be a smaller answer for the first line.
+    if first < other.lines(axis).start {
+      prove layout.cuts_no_cell(area.with_lines(axis, Span(first, other.lines(axis).start)))
+    }
+  }
+}
+
 pub proof fn same_areas_make_same_layout(a: Layout, b: Layout) {
   require a.is_same_size(b) and every p: Position {
     if a.has(p) { a.area_at(p) == b.area_at(p) }
