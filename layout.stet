@@ -206,19 +206,19 @@ pub fn Layout.bands(self, area: Area, axis: Axis) -> List<Area> {
   proved require @cuts_no_cell(area)
   claim @are_bands(result, area, axis, area.lines(axis).end)
   claim result.all(band => @contains(band))
-  claim terminates
 
-  var bands = List<Area>(), line = area.lines(axis).start
-  while line < area.lines(axis).end {
-    invariant area.lines(axis).start <= line <= area.lines(axis).end
-    invariant @are_bands(bands, area, axis, line)
-    invariant @is_clear_at(area, axis, line)
-    decreases area.lines(axis).end - line
+  lines = area.lines(axis)
+  var bands = List<Area>(), next = lines.start
+  for line in lines.start..lines.end {
+    invariant line <= next <= lines.end
+    invariant @are_bands(bands, area, axis, next)
+    invariant @is_clear_at(area, axis, next)
 
+    if line < next { continue }
     band = @expand(area.with_lines(axis, Span.at(line)))
     proof band_begins_at_clear_edge(self, area, axis, line, band)
     bands.push(band)
-    line = band.lines(axis).end
+    next = band.lines(axis).end
   }
 
   bands

@@ -20,6 +20,7 @@ fn edit_at(edit grid: Grid<Paragraph>, from: Position, to: Position) {
   claim never panics
 
   grid.update(from, (edit paragraph) => paragraph.text.add("a"))
+  grid.merge_across(grid.select(from, to), :rows, row => row.first() else Paragraph {})
   grid.merge(grid.select(from, to), paragraphs => paragraphs.first() else Paragraph {})
   grid.paste(to, grid.extract(grid.select(from, to)))
   grid.split(from)

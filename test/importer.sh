@@ -20,6 +20,7 @@ data Paragraph { text: Text = "", indent: F64 = 0.0 }
 fn main() {
   var grid = Grid<Paragraph>.new(2, 2, Paragraph {})
   grid.update(Position(0, 0), (edit paragraph) => paragraph.text.add("a"))
+  grid.merge_across(grid.select(Position(0, 0), Position(1, 1)), :columns, column => column[0])
   grid.merge(grid.select(Position(0, 0), Position(1, 1)), paragraphs => paragraphs[0])
   grid.paste(Position(2, 0), grid.extract(grid.select(Position(0, 0), Position(0, 0))))
   grid.delete(:rows, 0)
