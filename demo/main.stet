@@ -58,6 +58,9 @@ fn main() {
     time => time.replace(":", "").to_int(),
   )
   show("It's moved beside the times, and the latest session comes first:", grid)
+
+  grid.merge_across(grid.select(Position(3, 2), Position(4, 3)), :rows, titles => titles.join(""))
+  show("The hall and the studio become one room at 9:30 and at 10:00:", grid)
 }
 
 fn show_move(key: Str, grid: Grid<Text>, destination: Position?) {

@@ -37,6 +37,19 @@ test "the demo ends with the timetable that its steps describe" {
     +---------+---------+---------+---------+
     | 9:30    |         | Keynote |         |
     +---------+---------+---------+---------+
+
+    The hall and the studio become one room at 9:30 and at 10:00:
+    +---------+---------+---------+---------+
+    | Time    | Garden  | Hall    | Studio  |
+    +---------+---------+---------+---------+
+    | 12:00   |         | Panel, Q&A        |
+    +---------+---------+-------------------+
+    | 11:00   | Picnic  | Panel, Q&A        |
+    +---------+---------+-------------------+
+    | 10:00   |         |                   |
+    +---------+---------+-------------------+
+    | 9:30    |         | Keynote           |
+    +---------+---------+-------------------+
     """
 
   expect printed.ends_with("{ending}\n")
