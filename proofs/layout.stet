@@ -49,12 +49,10 @@ proof fn band_begins_at_clear_edge(
   claim layout.is_clear_at(area, axis, band.lines(axis).end)
 
   prove layout.cuts_no_cell(area.with_lines(axis, Span(first, area.lines(axis).end)))
-  prove band.lines(axis).start == first and area.contains(band)
 
   outside_stays_outside(layout, band)
   prove every line in first..band.lines(axis).end { layout.band_at(area, axis, line) == band } by {
     spec other = layout.band_at(area, axis, line)
-    prove band.contains(other)
     outside_stays_outside(layout, other)
 
     // Otherwise the lines before it would be a smaller answer for the first line.
