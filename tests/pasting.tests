@@ -26,6 +26,12 @@ test "a cell that's partly covered is trimmed, and keeps its content" {
   expect pasted("a < < / ^ ^ ^ / ^ ^ ^", 1, 1, "x") == "a < < / . x . / . < <"
 }
 
+test "a paste of one position replaces the content of a merged cell, which keeps its shape" {
+  expect pasted("Item Qty Price / Total < 28", 1, each(0, 1), "Sum") == "Item Qty Price / Sum < 28"
+  expect pasted("Nuts Pecan / ^ Almond / ^ Cashew", 1, 0, "Fruit")
+    == "Fruit Pecan / ^ Almond / ^ Cashew"
+}
+
 test "a paste can't start beyond the edge" {
   (row, column) = each((-1, 0), (0, -1), (2, 0), (0, 3), (Int.max_value(), 0))
   expect pasted("a b", row, column, "x") fails OutOfBounds {}
