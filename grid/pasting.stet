@@ -28,6 +28,21 @@ pub fn Grid.paste(edit self, at: Position, source: Grid<T>) fails OutOfBounds {
     == not (0 <= at.row <= (old self).row_count() and 0 <= at.column <= (old self).column_count())
   claim if fails or source.bounds() is none { identical(self, old self) }
   claim identical(@blank, old @blank)
+
+  // One position reshapes no cell, and changes the content of only the one that it lands in.
+  spec is_one_position = source.row_count() == 1 and source.column_count() == 1
+  claim every p: Position {
+    if succeeds and is_one_position and (old self).has(p) {
+      spec is_hit = (old self).area(p).has(at)
+      @has(p)
+        and @area(p) == (old self).area(p)
+        and identical(
+          @content(p),
+          if is_hit { source.content(Position(0, 0)) } else { (old self).content(p) },
+        )
+    }
+  }
+
   claim if succeeds and source.bounds() is some(bounds) {
     spec target = bounds.moved(at.row, at.column)
     @row_count() == max((old self).row_count(), target.rows.end)

@@ -229,6 +229,7 @@ fn goes_before(key: Int?, other: Int?, is_descending: Bool) -> Bool {
 pub fn Model.paste(edit self, row: Int, column: Int, source: Model) -> Bool {
   if row < 0 or row > @height or column < 0 or column > @width { return false }
   if source.tiles.is_empty() { return true }
+  if source.height * source.width == 1 and @set(row, column, source.tiles[0].text) { return true }
   hole = Rect { top: row, left: column, bottom: row + source.height, right: column + source.width }
   @tiles = @tiles.flat_map(tile => trimmed(tile, hole))
   for tile in source.tiles {
