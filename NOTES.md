@@ -8,7 +8,7 @@ What should a merge across by rows do with a cell that covers several of those r
 2. A selection expands to the smallest rectangle that cuts through no cell.
 3. Deleting a row or a column keeps the content of any cell that also extends into a surviving one. Inserting loses nothing.
 4. A merge hands me the content of every cell that it joins, once each, in reading order. So does a merge across, for each cell that it makes. Merging and splitting leave the other cells alone.
-5. A pasted table arrives exactly as it was, and only the cells that it covers completely are lost.
+5. A paste of one position reshapes no cell. A larger one arrives exactly as it was, and loses only the cells that it covers completely.
 6. Building from uneven rows loses no cell, and tells me of every repair.
 7. An edit that's refused changes nothing. That includes a move, a sort, and a merge across whose `combine` fails on a later line.
 8. A grid that has rows comes back from `to_rows` and `from_rows` just as it was, with no repairs.
@@ -18,7 +18,7 @@ What should a merge across by rows do with a cell that covers several of those r
 12. A merge across changes no cell outside the expanded selection, nor the grid's size or blank.
 
 ## Other rules
-- A paste trims a merged cell that it covers partly, as a deleted row would, and the cell keeps its content.
+- A paste of several positions trims a merged cell that it covers partly, as a deleted row would, and the cell keeps its content. One merged cell counts as several positions.
 - A paste starts at exactly the position that's given, even inside a merged cell. That may be one past the last row or column, but no further.
 - If what a paste leaves of a cell isn't a rectangle, it becomes the rows above the paste, the rows below it, and a piece on each side. The first in reading order keeps the content, and the others are blank.
 - A paste has no limit on size. Its caller can work the size out beforehand, as for an insertion.

@@ -20,9 +20,10 @@ pub fn Grid.extract(self, selection: Area) -> Grid<T> fails OutOfBounds {
 // Copies another table's cells over this one's, with its top left at a position. That may be one
 // past the last row or column, and the grid grows as far as it has to.
 //
-// A cell that's covered only partly is trimmed. If what's left isn't a rectangle, it becomes up to
-// four: the rows above the paste, those below it, and a piece on each side. The first in reading
-// order keeps the content, and the others are blank.
+// A table of just one position replaces the content of the cell that covers `at`, which keeps its
+// shape. A larger one trims each cell that it covers only partly. If what's left isn't a rectangle,
+// it becomes up to four: the rows above the paste, those below it, and a piece on each side. The
+// first in reading order keeps the content, and the others are blank.
 pub fn Grid.paste(edit self, at: Position, source: Grid<T>) fails OutOfBounds {
   claim fails
     == not (0 <= at.row <= (old self).row_count() and 0 <= at.column <= (old self).column_count())
@@ -47,15 +48,26 @@ pub fn Grid.paste(edit self, at: Position, source: Grid<T>) fails OutOfBounds {
     spec target = bounds.moved(at.row, at.column)
     @row_count() == max((old self).row_count(), target.rows.end)
       and @column_count() == max((old self).column_count(), target.columns.end)
-      and @shows(source, target)
-      and @keeps_rest(old self, target)
       and every p: Position {
         if @has(p) and not (old self).has(p) and not target.has(p) { @is_fresh(p) }
       }
   }
 
+  // A larger table arrives exactly as it was. So does one position that's past the last line.
+  claim if succeeds
+      and source.bounds() is some(bounds)
+      and not (is_one_position and (old self).has(at)) {
+    spec target = bounds.moved(at.row, at.column)
+    @shows(source, target) and @keeps_rest(old self, target)
+  }
+
   if not (0 <= at.row <= @row_count() and 0 <= at.column <= @column_count()) { fail OutOfBounds {} }
   bounds = source.bounds() else return
+  if bounds.is_single() and @has(at) {
+    @set(at, source.content_at(bounds.top_left()))
+    return
+  }
+
   target = bounds.moved(at.row, at.column)
   @grow_to(:rows, target.rows.end)
   @grow_to(:columns, target.columns.end)

@@ -19,11 +19,11 @@ test "a grid grows to fit a paste" {
 }
 
 test "a cell that's partly covered is trimmed, and keeps its content" {
-  expect pasted("a < <", 0, 2, "x") == "a < x"
-  expect pasted("a < <", 0, 0, "x") == "x a <"
+  expect pasted("a < < <", 0, 2, "x y") == "a < x y"
+  expect pasted("a < < <", 0, 0, "x y") == "x y a <"
   expect pasted("a < / ^ ^ / ^ ^", 0, 0, "x y") == "x y / a < / ^ ^"
-  expect pasted("a < / ^ ^", 0, 0, "x") == "x a / . <"
-  expect pasted("a < < / ^ ^ ^ / ^ ^ ^", 1, 1, "x") == "a < < / . x . / . < <"
+  expect pasted("a < < / ^ ^ ^", 0, 0, "x <") == "x < a / . < <"
+  expect pasted("a < < < / ^ ^ ^ ^ / ^ ^ ^ ^", 1, 1, "x y") == "a < < < / . x y . / . < < <"
 }
 
 test "a paste of one position replaces the content of a merged cell, which keeps its shape" {
