@@ -199,6 +199,33 @@ fn Layout.hull_of_cells(self, area: Area) -> Area {
   hull
 }
 
+// The cells that are partly inside an area and partly outside it, in reading order.
+pub fn Layout.cells_cut_by(self, area: Area) -> List<Area> {
+  require @contains(area)
+  claim @are_cells_cut_by(result, area)
+
+  Area { rows, columns } = @expand(area)
+  var cut = List<Area>()
+  for row in rows.start..rows.end {
+    for column in columns.start..columns.end {
+      invariant every cell in cut { cell.top_left().is_before(Position(row, column)) }
+      invariant every p: Position {
+        if area.has(p)
+            and not area.contains(@area_at(p))
+            and @area_at(p).top_left().is_before(Position(row, column)) {
+          cut.has(@area_at(p))
+        }
+      }
+
+      if not @is_anchor(Position(row, column)) { continue }
+      cell = @area_at(Position(row, column))
+      if cell.overlaps(area) and not area.contains(cell) { cut.push(cell) }
+    }
+  }
+
+  cut
+}
+
 // Divides an area into bands of whole rows, or of whole columns, that are as thin as they can be
 // without cutting through a cell. Returns them in order.
 pub fn Layout.bands(self, area: Area, axis: Axis) -> List<Area> {
@@ -653,6 +680,17 @@ pub spec fn Layout.lists_row(self, areas: [Area], row: Int, end: Int) -> Bool {
     })
     and every p: Position {
       if p.row == row and p.column < end and @has(p) and @is_anchor(p) { areas.has(@area_at(p)) }
+    }
+}
+
+// Whether these are the cells that are partly inside an area, once each and in reading order.
+pub spec fn Layout.are_cells_cut_by(self, cells: [Area], area: Area) -> Bool {
+  (every cell in cells {
+    @has_area(cell) and cell.overlaps(area) and not area.contains(cell)
+  })
+    and (every i in 1..cells.size { cells[i - 1].top_left().is_before(cells[i].top_left()) })
+    and every p: Position {
+      if @has(p) and area.has(p) and not area.contains(@area_at(p)) { cells.has(@area_at(p)) }
     }
 }
 

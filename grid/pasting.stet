@@ -24,7 +24,10 @@ pub fn Grid.extract(self, selection: Area) -> Grid<T> fails OutOfBounds {
 // shape. A larger one trims each cell that it covers only partly. If what's left isn't a rectangle,
 // it becomes up to four: the rows above the paste, those below it, and a piece on each side. The
 // first in reading order keeps the content, and the others are blank.
-pub fn Grid.paste(edit self, at: Position, source: Grid<T>) fails OutOfBounds {
+//
+// Returns the old area of each cell that it trimmed, in reading order.
+pub fn Grid.paste(edit self, at: Position, source: Grid<T>) -> ignorable List<Area>
+    fails OutOfBounds {
   claim fails
     == not (0 <= at.row <= (old self).row_count() and 0 <= at.column <= (old self).column_count())
   claim if fails or source.bounds() is none { identical(self, old self) }
@@ -61,17 +64,25 @@ pub fn Grid.paste(edit self, at: Position, source: Grid<T>) fails OutOfBounds {
     @shows(source, target) and @keeps_rest(old self, target)
   }
 
+  // The result names exactly the cells that were trimmed, once each and in reading order.
+  claim if succeeds and (is_one_position or source.bounds() is none) { result.is_empty() }
+  claim if succeeds and not is_one_position and source.bounds() is some(bounds) {
+    (old @layout).are_cells_cut_by(result, bounds.moved(at.row, at.column))
+  }
+
   if not (0 <= at.row <= @row_count() and 0 <= at.column <= @column_count()) { fail OutOfBounds {} }
-  bounds = source.bounds() else return
+  bounds = source.bounds() else return []
   if bounds.is_single() and @has(at) {
     @set(at, source.content_at(bounds.top_left()))
-    return
+    return []
   }
 
   target = bounds.moved(at.row, at.column)
   @grow_to(:rows, target.rows.end)
   @grow_to(:columns, target.columns.end)
+  trimmed = @layout.cells_cut_by(target)
   @overwrite(target, source)
+  trimmed
 }
 
 // Adds blank lines at the end, until there are at least this many.

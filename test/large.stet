@@ -68,6 +68,11 @@ fn edit_bricks(row_count: Size, column_count: Size) {
     grid == clipboard
   })
 
+  timed("copy, and paste over the first column", () => {
+    var pasted = copy grid
+    pasted.paste(corner, Grid<Int>.new(row_count, 1, 0)).size == row_count / 2
+  })
+
   timed("cells", () => total(grid) == cell_count)
   timed("merge everything", () => {
     grid.merge(grid.select(corner, Position(row_count - 1, 0)), ones => ones.count(n => n == 1))
@@ -266,6 +271,15 @@ fn main() {
     var grid = Grid<Text>.new(2, 2, "")
     for _ in 0..1_000_000 { grid.update(Position(1, 1), (edit text) => text.push('a')) }
     grid.cell_at(Position(1, 1))?.content.size == 1_000_000
+  })
+
+  Console.print("A cell that's 1,000,000 tall")
+  timed("paste one position into each of its rows", () => {
+    var grid = Grid<Int>.new(1_000_000, 1, 0)
+    cell = grid.merge(grid.select(Position(0, 0), Position(999_999, 0)), _ => 0)
+    one = Grid<Int>.new(1, 1, 1)
+    for row in 0..1_000_000 { grid.paste(Position(row, 0), one) }
+    grid.cells().map(each => (each.area, each.content)) == [(cell, 1)]
   })
 
   Console.print("A table that's built up a line at a time")

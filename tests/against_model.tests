@@ -76,8 +76,10 @@ fn edit_both(edit grid: Grid<Text>, edit model: Model, edit rng: random.Rng, kin
       :paste => {
         var (source, source_model) = numbered(rng.below(4), rng.below(4), "p")
         for _ in 0..3 { edit_both(edit source, edit source_model, edit rng, :merge) }
-        is_accepted = model.paste(row, column, source_model)
-        grid.paste(at, source)
+        trimmed = model.paste(row, column, source_model)
+        is_accepted = trimmed is not none
+        areas = grid.paste(at, source)
+        expect areas.map(rect_of) == trimmed
       }
     }
   } catch _ {
@@ -145,7 +147,7 @@ test "a grid agrees with a plain list of rectangles" (seed: u64) {
 
     // Pasting a selection back where it came from changes nothing.
     selection = grid.select(from, to)
-    grid.paste(selection.top_left(), grid.extract(selection))
+    expect grid.paste(selection.top_left(), grid.extract(selection)) == []
     expect_same(grid, model)
   }
 }

@@ -226,11 +226,15 @@ fn goes_before(key: Int?, other: Int?, is_descending: Bool) -> Bool {
   if is_descending { a > b } else { a < b }
 }
 
-pub fn Model.paste(edit self, row: Int, column: Int, source: Model) -> Bool {
-  if row < 0 or row > @height or column < 0 or column > @width { return false }
-  if source.tiles.is_empty() { return true }
-  if source.height * source.width == 1 and @set(row, column, source.tiles[0].text) { return true }
+// Returns the old places of the tiles that were trimmed, or none if it's refused.
+pub fn Model.paste(edit self, row: Int, column: Int, source: Model) -> List<Rect>? {
+  if row < 0 or row > @height or column < 0 or column > @width { return none }
+  if source.tiles.is_empty() { return [] }
+  if source.height * source.width == 1 and @set(row, column, source.tiles[0].text) { return [] }
   hole = Rect { top: row, left: column, bottom: row + source.height, right: column + source.width }
+  cut = @tiles
+    .filter(tile => trimmed(tile, hole).any(piece => piece != tile))
+    .map(tile => tile.rect)
   @tiles = @tiles.flat_map(tile => trimmed(tile, hole))
   for tile in source.tiles {
     Rect { top, left, bottom, right } = tile.rect
@@ -241,7 +245,7 @@ pub fn Model.paste(edit self, row: Int, column: Int, source: Model) -> Bool {
   @height = max(@height, hole.bottom)
   @width = max(@width, hole.right)
   @tidy()
-  true
+  cut
 }
 
 fn trimmed(tile: Tile, hole: Rect) -> List<Tile> {

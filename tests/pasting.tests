@@ -1,4 +1,4 @@
-import mergegrid { Grid, OutOfBounds, Position }
+import mergegrid { Area, Grid, OutOfBounds, Position }
 import ./pictures { area, grid_of, picture_of }
 
 fn pasted(picture: Str, row: Int, column: Int, source: Str) -> Text {
@@ -32,6 +32,29 @@ test "a paste of one position replaces the content of a merged cell, which keeps
     == "Fruit Pecan / ^ Almond / ^ Cashew"
 }
 
+fn trimmed_by(picture: Str, row: Int, column: Int, source: Str) -> List<Area> {
+  var grid = grid_of(picture)
+  grid.paste(Position(row, column), grid_of(source))
+}
+
+test "a paste of one position trims nothing" {
+  expect trimmed_by("Item Qty Price / Total < 28", 1, each(0..=3), "Sum") == []
+  expect trimmed_by("Nuts Pecan / ^ Almond / ^ Cashew", 1, 0, "Fruit") == []
+}
+
+test "a larger paste returns the old area of a cell that it trims, but not of one that it covers" {
+  invoice = "Item Qty Price / Total < 28"
+  expect pasted(invoice, 1, 1, "x y") == "Item Qty Price / Total x y"
+  expect trimmed_by(invoice, 1, 1, "x y") == [area(1, 0, 2, 2)]
+  expect pasted(invoice, 1, 0, "x y") == "Item Qty Price / x y 28"
+  expect trimmed_by(invoice, 1, 0, "x y") == []
+}
+
+test "trimmed cells are in the reading order of their old areas, wherever the paste meets them" {
+  expect trimmed_by("a b c / d ^ ^ / e < ^ / ^ ^ ^", 2, 1, "x y")
+    == [area(0, 2, 4, 3), area(2, 0, 4, 2)]
+}
+
 test "a paste can't start beyond the edge" {
   (row, column) = each((-1, 0), (0, -1), (2, 0), (0, 3), (Int.max_value(), 0))
   expect pasted("a b", row, column, "x") fails OutOfBounds {}
@@ -39,7 +62,7 @@ test "a paste can't start beyond the edge" {
 
 test "pasting an empty table changes nothing" {
   var grid = grid_of("a <")
-  grid.paste(Position(1, 1), Grid<Text>.new(3, 0, "."))
+  expect grid.paste(Position(1, 1), Grid<Text>.new(3, 0, ".")) == []
   expect picture_of(grid) == "a <"
 }
 
