@@ -67,6 +67,12 @@ test "a wide cell is combined once, and blanks are included" {
   expect asked == ["a,b", "c,,d"]
 }
 
+test "a tall cell that's narrower than the selection refuses a merge by rows" {
+  var grid = grid_of("Team Ann Lee / ^ Bo Park")
+  expect join_across(edit grid, area(0, 0, 2, 3), :rows) fails _
+  expect picture_of(grid) == "Team Ann Lee / ^ Bo Park"
+}
+
 test "rows that tall cells tie together become one cell" {
   var grid = grid_of("a b / c d / ^ e / f ^ / g h")
   (areas, asked) = join_across(edit grid, area(0, 0, 5, 2), :rows)
