@@ -130,6 +130,11 @@ pub fn Grid.merge_across<T: Owned + Copy, E>(
     if @has(p) { @area(p).contains((old self).area(p)) }
   }
 
+  // Cells from different lines are never joined.
+  claim every p: Position {
+    if @has(p) { @area(p).lines(axis) == (old self).area(p).lines(axis) }
+  }
+
   // The result has each cell of the selection once, in reading order.
   claim if succeeds {
     spec area = (old self).expand(selection)
