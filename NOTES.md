@@ -1,8 +1,5 @@
 # Notes
 
-## Open question
-What should a merge across by rows do with a cell that covers several of those rows? The ticket makes each row one cell, and has no such case. But that would tear the tall cell, and its content would go to several rows or be missing from some, against rule 4. So for now the rows that it ties become one cell together, just as when each row is merged by itself. Such a cell can be as large as the whole selection. The other choices are to refuse with `WouldTear`, or to split the tall cell first. The same goes for a wide cell, by columns.
-
 ## Rules that must always hold
 1. Every position is covered by exactly one rectangular cell.
 2. A selection expands to the smallest rectangle that cuts through no cell.
@@ -15,7 +12,7 @@ What should a merge across by rows do with a cell that covers several of those r
 9. An imported cell begins in the row and column where HTML's rules put it, once any span less than 1 has become 1.
 10. Moving and sorting only reorder whole lines: every position takes its content along, and shares a cell with exactly the same others as before.
 11. A move is refused only if it's outside the grid or would tear a cell, and the drop places are exactly those that succeed.
-12. A merge across changes no cell outside the expanded selection, nor the grid's size or blank.
+12. A merge across never joins cells from different lines. It changes no cell outside the expanded selection, nor the grid's size or blank.
 
 ## Other rules
 - A paste of several positions trims a merged cell that it covers partly, as a deleted row would, and the cell keeps its content. One merged cell counts as several positions.

@@ -124,6 +124,11 @@ pub fn Area.overlaps(self, other: Area) -> Bool {
   @rows.overlaps(other.rows) and @columns.overlaps(other.columns)
 }
 
+// Whether a cell inside a selection covers several of its lines, and only part of each.
+pub fn Area.ties_lines_of(self, selection: Area, axis: Axis) -> Bool {
+  @lines(axis).size() > 1 and @lines(axis.other()).size() < selection.lines(axis.other()).size()
+}
+
 // The smallest area that contains both.
 pub fn Area.hull(self, other: Area) -> Area {
   Area(@rows.hull(other.rows), @columns.hull(other.columns))

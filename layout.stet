@@ -226,11 +226,44 @@ pub fn Layout.cells_cut_by(self, area: Area) -> List<Area> {
   cut
 }
 
-// Divides an area into bands of whole rows, or of whole columns, that are as thin as they can be
-// without cutting through a cell. Returns them in order.
-pub fn Layout.bands(self, area: Area, axis: Axis) -> List<Area> {
+// The first cell of an area, in reading order, that ties some of its lines together.
+pub fn Layout.first_tying(self, area: Area, axis: Axis) -> Area? {
   require @contains(area)
   proved require @cuts_no_cell(area)
+  claim if result is some(cell) {
+    @has_area(cell) and area.contains(cell) and cell.ties_lines_of(area, axis)
+  }
+
+  claim every p: Position {
+    if area.has(p) and @area_at(p).ties_lines_of(area, axis) {
+      result is some(cell) and not @area_at(p).top_left().is_before(cell.top_left())
+    }
+  }
+
+  for row in area.rows.start..area.rows.end {
+    for column in area.columns.start..area.columns.end {
+      invariant every p: Position {
+        if area.has(p) and @area_at(p).top_left().is_before(Position(row, column)) {
+          not @area_at(p).ties_lines_of(area, axis)
+        }
+      }
+
+      cell = @area_at(Position(row, column))
+      if cell.ties_lines_of(area, axis) { return cell }
+    }
+  }
+
+  none
+}
+
+// Divides an area in which no cell ties lines together into bands, and returns them in order. A
+// band is one of its rows or columns, or one cell that covers all of several.
+pub fn Layout.bands(self, area: Area, axis: Axis) -> List<Area> {
+  require @contains(area)
+  proved require @cuts_no_cell(area) and every p: Position {
+    if area.has(p) { not @area_at(p).ties_lines_of(area, axis) }
+  }
+
   claim @are_bands(result, area, axis, area.lines(axis).end)
   claim result.all(band => @contains(band))
 
@@ -239,11 +272,11 @@ pub fn Layout.bands(self, area: Area, axis: Axis) -> List<Area> {
   for line in lines.start..lines.end {
     invariant line <= next <= lines.end
     invariant @are_bands(bands, area, axis, next)
-    invariant @is_clear_at(area, axis, next)
+    invariant next == lines.end or @band_at(area, axis, next).lines(axis).start == next
 
     if line < next { continue }
     band = @expand(area.with_lines(axis, Span.at(line)))
-    proof band_begins_at_clear_edge(self, area, axis, line, band)
+    proof band_has_whole_cells(self, area, axis, line)
     bands.push(band)
     next = band.lines(axis).end
   }
@@ -694,13 +727,6 @@ pub spec fn Layout.are_cells_cut_by(self, cells: [Area], area: Area) -> Bool {
     }
 }
 
-// Whether no cell of an area crosses an edge.
-spec fn Layout.is_clear_at(self, area: Area, axis: Axis, edge: Int) -> Bool {
-  every p: Position {
-    if @has(p) and area.has(p) { not @area_at(p).lines(axis).crosses(edge) }
-  }
-}
-
 // What one row or column of an area expands to.
 pub spec fn Layout.band_at(self, area: Area, axis: Axis, line: Int) -> Area {
   require @contains(area) and area.lines(axis).has(line)
@@ -719,12 +745,15 @@ pub spec fn Layout.are_bands(self, bands: [Area], area: Area, axis: Axis, end: I
     }
 }
 
-// Whether `band` is some whole lines of an area, and is what each of those expands to.
+// Whether `band` is some whole lines of an area, and each of its cells covers just those lines.
 spec fn Layout.is_band(self, band: Area, area: Area, axis: Axis) -> Bool {
   @contains(area)
     and area.contains(band)
     and band.lines(axis.other()) == area.lines(axis.other())
     and @cuts_no_cell(band)
+    and (every p: Position {
+      if band.has(p) { @area_at(p).lines(axis) == band.lines(axis) }
+    })
     and every line in band.lines(axis).start..band.lines(axis).end {
       @band_at(area, axis, line) == band
     }

@@ -81,9 +81,11 @@ pub fn Grid.merge<T: Owned + Copy, E>(
   area
 }
 
-// Expands the selection, and makes each of its rows one cell, or each of its columns. Lines that
-// share a cell become one cell together. Returns the areas of the cells that now fill the
-// selection, in reading order.
+// Expands the selection, and makes each of its rows one cell, or each of its columns. Returns the
+// areas of the cells that now fill the selection, in reading order.
+//
+// A cell that covers several of those lines stays as it is if it covers all of each. Otherwise it
+// would have to be torn apart, so the merge is refused before `combine` is called.
 //
 // `combine` is called as for `merge`, once for each new cell and in that same order. If any call
 // fails, the grid is left as it was.
@@ -92,13 +94,30 @@ pub fn Grid.merge_across<T: Owned + Copy, E>(
   selection: Area,
   axis: Axis,
   combine: fn([T]) -> T fails E,
-) -> ignorable List<Area> fails OutOfBounds | E {
+) -> ignorable List<Area> fails OutOfBounds | WouldTear | E {
   claim if fails { identical(self, old self) }
   claim identical(@blank, old @blank) and @is_same_size(old self)
   claim (fails OutOfBounds) == not (old self).contains(selection)
 
-  // Inside the grid, only `combine` can refuse it.
+  // It's refused if a cell ties lines together, with the first such cell.
+  claim if fails WouldTear(torn) {
+    spec area = (old self).expand(selection)
+    (old @layout).has_area(torn.area)
+      and area.contains(torn.area)
+      and torn.area.ties_lines_of(area, axis)
+  }
+
   claim if (old self).contains(selection) {
+    spec area = (old self).expand(selection)
+    every p: Position {
+      if area.has(p) and (old self).area(p).ties_lines_of(area, axis) {
+        fails WouldTear(torn) and not (old self).area(p).top_left().is_before(torn.area.top_left())
+      }
+    }
+  }
+
+  // Otherwise only `combine` can refuse it.
+  claim if (old self).contains(selection) and not (fails WouldTear) {
     spec area = (old self).expand(selection)
     succeeds == every line in area.lines(axis).start..area.lines(axis).end {
       spec joined = (old @layout).band_at(area, axis, line)
@@ -107,7 +126,7 @@ pub fn Grid.merge_across<T: Owned + Copy, E>(
     }
   }
 
-  // Each line ends up in the cell that a merge of just that line would make.
+  // Each line ends up in one cell, which reaches across the whole selection.
   claim if succeeds {
     spec area = (old self).expand(selection)
     every p: Position {
@@ -147,6 +166,7 @@ pub fn Grid.merge_across<T: Owned + Copy, E>(
 
   spec before = self
   area = @expand(selection)
+  if @layout.first_tying(area, axis) is some(cell) { fail WouldTear { area: cell } }
   bands = @layout.bands(area, axis)
   prove every p: Position {
     if area.has(p) {

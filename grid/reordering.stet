@@ -2,8 +2,8 @@
 
 part of mergegrid
 
-// A move or a sort would have torn a cell apart. `area` is that of the first such cell in reading
-// order. The grid is left as it was.
+// A move, a sort or a merge across would have torn a cell apart. `area` is that of the first such
+// cell in reading order. The grid is left as it was.
 pub data WouldTear { area: Area }
 
 WouldTear is Shown {

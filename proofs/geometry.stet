@@ -77,6 +77,14 @@ pub proof fn a_cut_leaves_lines_out_of_both(span: Span, run: Span) {
       and any line: Int { run.has(line) and not span.has(line) })
 }
 
+pub proof fn a_tie_leaves_part_of_each_line(cell: Area, selection: Area) {
+  require selection.contains(cell)
+  claim cell.ties_lines_of(selection, :rows)
+    == (cell.rows.has(cell.rows.start + 1) and cell.columns != selection.columns)
+  claim cell.ties_lines_of(selection, :columns)
+    == (cell.columns.has(cell.columns.start + 1) and cell.rows != selection.rows)
+}
+
 type Side = above | below | left | right | inside
 
 spec fn side_of(hole: Area, p: Position) -> Side {

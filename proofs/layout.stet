@@ -34,31 +34,33 @@ pub proof fn outside_stays_outside(layout: Layout, area: Area) {
   }
 }
 
-// A line just after an edge that no cell crosses expands to the band that begins there.
-proof fn band_begins_at_clear_edge(
-  layout: Layout,
-  area: Area,
-  axis: Axis,
-  first: Size,
-  band: Area,
-) {
-  require layout.contains(area) and layout.cuts_no_cell(area) and area.lines(axis).has(first)
-  require layout.is_clear_at(area, axis, first)
-  require band == layout.band_at(area, axis, first)
-  claim band.lines(axis).start == first and layout.is_band(band, area, axis)
-  claim layout.is_clear_at(area, axis, band.lines(axis).end)
+// If no cell ties lines together, all the cells of a line cover the same lines.
+proof fn band_has_whole_cells(layout: Layout, area: Area, axis: Axis, line: Size) {
+  require layout.contains(area) and layout.cuts_no_cell(area) and area.lines(axis).has(line)
+  require every p: Position {
+    if area.has(p) { not layout.area_at(p).ties_lines_of(area, axis) }
+  }
 
-  prove layout.cuts_no_cell(area.with_lines(axis, Span(first, area.lines(axis).end)))
+  claim layout.is_band(layout.band_at(area, axis, line), area, axis)
 
-  outside_stays_outside(layout, band)
-  prove every line in first..band.lines(axis).end { layout.band_at(area, axis, line) == band } by {
-    spec other = layout.band_at(area, axis, line)
-    outside_stays_outside(layout, other)
-
-    // Otherwise the lines before it would be a smaller answer for the first line.
-    if first < other.lines(axis).start {
-      prove layout.cuts_no_cell(area.with_lines(axis, Span(first, other.lines(axis).start)))
+  spec first = area.top_left().with_line(axis, line)
+  spec band = area.with_lines(axis, layout.area_at(first).lines(axis))
+  is_covered(layout, first)
+  prove every p: Position {
+    if band.has(p) { layout.area_at(p).lines(axis) == band.lines(axis) }
+  } by {
+    if band.has(p) {
+      is_covered(layout, p)
+      if layout.area_at(first).has(p) { shares_cell(layout, first, p) }
+      if layout.area_at(p).has(first) { shares_cell(layout, p, first) }
     }
+  }
+
+  prove layout.cuts_no_cell(band)
+  prove every other in band.lines(axis).start..band.lines(axis).end {
+    layout.band_at(area, axis, other) == band
+  } by {
+    prove layout.band_at(area, axis, other).contains(layout.area_at(first.with_line(axis, other)))
   }
 }
 

@@ -231,6 +231,18 @@ fn merge_all_across(edit grid: Grid<Text>, axis: Axis, expected: Size) {
   }
 }
 
+// Checks that merging all of a table across is refused, with the cell that begins at `first`.
+fn refuse_across(edit grid: Grid<Text>, axis: Axis, first: Position) {
+  bounds = grid.bounds() else panic("the table is empty")
+  timed("refuse to merge across {axis.name}", () => {
+    _ = grid.merge_across(bounds, axis, texts => texts.join("")) catch WouldTear(torn) {
+      return torn.area.top_left() == first
+    }
+
+    false
+  })
+}
+
 fn letter_count(grid: Grid<Text>) -> Int { grid.cells().sum(cell => cell.content.size) }
 
 fn merge_across(axis: Axis) {
@@ -239,11 +251,18 @@ fn merge_across(axis: Axis) {
     merge_all_across(edit grid, axis, length)
   }
 
-  // Each line is tied to the next, so that they all become one cell.
   length = 500_000
   var grid = shuffled(axis, length, "tied in a chain")
   for line in 0..length - 1 { tie(edit grid, axis, line, line + 1, line % 2) }
-  merge_all_across(edit grid, axis, 1)
+  refuse_across(edit grid, axis, position(axis, 0, 0))
+
+  grid = shuffled(axis, length, "tied only at the end")
+  tie(edit grid, axis, length - 2, length - 1, 1)
+  refuse_across(edit grid, axis, position(axis, length - 2, 1))
+
+  grid = shuffled(axis, length, "of which half are one cell")
+  grid.merge(grid.select(Position(0, 0), position(axis, length / 2 - 1, 1)), _ => "half")
+  merge_all_across(edit grid, axis, length / 2 + 1)
 
   // This would take many minutes if a small selection cost time for the rest of the table.
   grid = shuffled(axis, length, "with nothing merged")

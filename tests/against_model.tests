@@ -164,16 +164,24 @@ test "a selection is merged across, or refused, as it is in the model" (axis: Ax
     to = Position(rng.below(model.height + 1), rng.below(model.width + 1))
     refused_call = rng.below(6)
     var merged = copy grid, merged_model = copy model, asked = List<List<Text>>()
+    var torn: Rect? = none
     areas: List<Area>? = merged.merge_across(Area.at(from).hull(Area.at(to)), axis, texts => {
       asked.push(copy texts)
       if asked.size == refused_call { fail Refused {} }
       texts.join("+")
-    }) catch _ {
+    }) catch problem {
+      if problem is WouldTear(refusal) { torn = rect_of(refusal.area) }
       none
     }
 
     rect = model.select(single(from.row, from.column), single(to.row, to.column)) else {
       expect areas is none and asked.is_empty() and merged == grid
+      continue
+    }
+
+    expect torn == model.tying_in(rect, axis is :rows).first()
+    if torn is not none {
+      expect asked.is_empty() and merged == grid
       continue
     }
 

@@ -1,4 +1,4 @@
-import mergegrid { Area, Axis, Grid, OutOfBounds, Position }
+import mergegrid { Area, Axis, Grid, OutOfBounds, Position, WouldTear }
 import ./pictures { area, grid_of, picture_of }
 
 fn staff() -> Grid<Text> { grid_of("Staff < < / Ann Lee 31 / Bo Park 45 / Cy Diaz 28") }
@@ -67,26 +67,49 @@ test "a wide cell is combined once, and blanks are included" {
   expect asked == ["a,b", "c,,d"]
 }
 
+// The area of the cell that refuses a merge across. Nothing may be combined or changed.
+fn torn_by(grid: Grid<Text>, selection: Area, axis: Axis) -> Area? {
+  var merged = copy grid, calls = 0
+  _ = merged.merge_across(selection, axis, texts => {
+    calls += 1
+    texts.join("+")
+  }) catch WouldTear(torn) {
+    expect merged == grid and calls == 0
+    return torn.area
+  }
+
+  none
+}
+
 test "a tall cell that's narrower than the selection refuses a merge by rows" {
   var grid = grid_of("Team Ann Lee / ^ Bo Park")
-  expect join_across(edit grid, area(0, 0, 2, 3), :rows) fails _
-  expect picture_of(grid) == "Team Ann Lee / ^ Bo Park"
+  expect torn_by(grid, area(0, 0, 2, 3), :rows) == area(0, 0, 2, 1)
+  grid.merge_across(area(0, 1, 2, 3), :rows, texts => texts.join("+"))
+  expect picture_of(grid) == "Team Ann+Lee < / ^ Bo+Park <"
 }
 
-test "rows that tall cells tie together become one cell" {
-  var grid = grid_of("a b / c d / ^ e / f ^ / g h")
-  (areas, asked) = join_across(edit grid, area(0, 0, 5, 2), :rows)
-  expect picture_of(grid) == "a+b < / c+d+e+f < / ^ ^ / ^ ^ / g+h <"
-  expect areas == [area(0, 0, 1, 2), area(1, 0, 4, 2), area(4, 0, 5, 2)]
-  expect asked == ["a,b", "c,d,e,f", "g,h"]
+test "a wide cell that's shorter than the expanded selection refuses a merge by columns" {
+  expect torn_by(grid_of("Staff < < / Ann Lee 31 / Bo Park 45"), area(0, 0, 3, 1), :columns)
+    == area(0, 0, 1, 3)
+  expect torn_by(grid_of("a b c / d e f / g < h"), area(0, 0, 3, 3), :columns) == area(2, 0, 3, 2)
 }
 
-test "columns that a wide cell ties together are combined in reading order" {
-  var grid = grid_of("a b c / d e f / g < h")
-  (areas, asked) = join_across(edit grid, area(0, 0, 3, 3), :columns)
-  expect picture_of(grid) == "a+b+d+e+g < c+f+h / ^ ^ ^ / ^ ^ ^"
-  expect areas == [area(0, 0, 3, 2), area(0, 2, 3, 3)]
-  expect asked == ["a,b,d,e,g", "c,f,h"]
+test "a refusal names the first such cell in reading order, along either axis" {
+  expect torn_by(grid_of("a b / c d / ^ e / f ^ / g h"), area(0, 0, 5, 2), :rows)
+    == area(1, 0, 3, 1)
+  expect torn_by(grid_of("a b c < / d < e f"), area(0, 0, 2, 4), :columns) == area(0, 2, 1, 4)
+}
+
+test "a cell that covers all of several lines stays, and its area is returned once" {
+  var grid = grid_of("Note < / ^ ^ / a b")
+  expect join_across(edit grid, area(0, 0, 3, 2), :rows)
+    == ([area(0, 0, 2, 2), area(2, 0, 3, 2)], ["a,b"])
+  expect picture_of(grid) == "Note < / ^ ^ / a+b <"
+
+  grid = grid_of("Note < a / ^ ^ b")
+  expect join_across(edit grid, area(0, 0, 2, 3), :columns)
+    == ([area(0, 0, 2, 2), area(0, 2, 2, 3)], ["a,b"])
+  expect picture_of(grid) == "Note < a+b / ^ ^ ^"
 }
 
 test "a tall cell that's as wide as the selection stays, and one beside it ties no rows" {

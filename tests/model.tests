@@ -98,6 +98,19 @@ pub fn Model.join(edit self, rect: Rect) {
   @tidy()
 }
 
+// The tiles in a rectangle that have several rows and are narrower than it, or that have several
+// columns and are shorter.
+pub fn Model.tying_in(self, rect: Rect, is_by_rows: Bool) -> List<Rect> {
+  @tiles.map(tile => tile.rect).filter(inner => {
+    rect.contains(inner)
+      and if is_by_rows {
+        inner.bottom - inner.top > 1 and inner.right - inner.left < rect.right - rect.left
+      } else {
+        inner.right - inner.left > 1 and inner.bottom - inner.top < rect.bottom - rect.top
+      }
+  })
+}
+
 // Cuts a rectangle between each two rows, or each two columns, wherever no tile is in the way.
 pub fn Model.slices_of(self, rect: Rect, is_by_rows: Bool) -> List<Rect> {
   var slices = List<Rect>(), rest = rect
