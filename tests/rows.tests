@@ -112,6 +112,20 @@ test "a cell after a narrowed one with a huge span is refused" {
   expect built(rows, limit) fails TooLarge { .. }
 }
 
+test "a full-width footer is narrowed, and its dropped columns don't count against the limit" {
+  span = each(100, 9999, Int.max_value())
+  rows: List<List<SpanningCell<Text>>> = [
+    [cell("Item"), cell("Qty"), cell("Price")],
+    [cell("Nuts"), cell("2"), cell("9")],
+    [cell("Thanks", 1, span)],
+  ]
+
+  expect built(rows, each(1000, 9)) == [
+    "Item Qty Price / Nuts 2 9 / Thanks < <",
+    "row 2, cell 0: changed its column span from {span} to 3, to end at the last column",
+  ]
+}
+
 test "a cell ends at the last row" {
   span = each(3, Int.max_value())
   expect built([[cell("a", span)], []])
