@@ -57,6 +57,15 @@ pub fn Grid.from_rows(
     }
   }
 
+  // A span never adds a last column that some row doesn't reach, unless a cell begins there.
+  claim if succeeds and result.0.column_count() > 0 {
+    spec areas = placement.place(rows, max_positions).areas
+    spec last = result.0.column_count() - 1
+    (any row in areas {
+      any area in row { area.columns.start == last }
+    }) or every row in 0..rows.size { placement.covers(areas, Position(row, last)) }
+  }
+
   // Every repair is listed, once and in order, and nothing else is.
   claim every wanted: Placement {
     if succeeds and wanted.is_layout_of(rows) {

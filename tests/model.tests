@@ -282,7 +282,7 @@ fn trimmed(tile: Tile, hole: Rect) -> List<Tile> {
 pub data Listed { text: Text, height: Int, width: Int }
 
 // Begins each cell in the first column that no earlier one asked for, and gives it as much as it
-// asks for of what's free. Returns the table, and each cell's place.
+// asks for of what's free, up to the last column. Returns the table, and each cell's place.
 pub fn from_rows(rows: [List<Listed>]) -> (Model, List<List<Rect>>) {
   var model = Model(rows.size, 0), places = List<List<Rect>>(), asked = List<Rect>()
   for top, cells in rows {
@@ -306,9 +306,20 @@ pub fn from_rows(rows: [List<Listed>]) -> (Model, List<List<Rect>>) {
       }
 
       model.tiles.push(Tile { rect, text: cell.text })
-      model.width = max(model.width, rect.right)
       places[top].push(rect)
     }
+  }
+
+  // The table is as wide as its shortest row, or just wide enough for every cell to begin.
+  rects = places.flatten()
+  lengths = numbers(0, rows.size).map(row => {
+    rects.filter(rect => rect.top <= row < rect.bottom).map(rect => rect.right).max() else 0
+  })
+
+  model.width = max(lengths.min() else 0, rects.map(rect => rect.left + 1).max() else 0)
+  for edit tile in model.tiles { tile.rect.right = min(tile.rect.right, model.width) }
+  for edit row in places {
+    for edit rect in row { rect.right = min(rect.right, model.width) }
   }
 
   model.tidy()
