@@ -8,7 +8,7 @@
 5. A paste of one position reshapes no cell. A larger one arrives exactly as it was, loses only the cells that it covers completely, and names exactly those that it trims.
 6. Building from uneven rows loses no cell, and tells me of every repair.
 7. An edit that's refused changes nothing. That includes a move, a sort, and a merge across whose `combine` fails on a later line.
-8. A grid that has rows comes back from `to_rows` and `from_rows` just as it was, with no repairs.
+8. A grid that has rows, and is within the limit, comes back from `to_rows` and `from_rows` just as it was, with no repairs.
 9. An imported cell begins in the row and column where HTML's rules put it, once any span less than 1 has become 1.
 10. Moving and sorting only reorder whole lines: every position takes its content along, and shares a cell with exactly the same others as before.
 11. A move is refused only if it's outside the grid or would tear a cell, and the drop places are exactly those that succeed.
@@ -23,6 +23,7 @@
 - The last row or column may be deleted. A grid with no rows still has its columns, and the other way round.
 - A grid with no rows loses its columns when it's saved by `to_rows` and loaded by `from_rows`.
 - A span of 0 becomes 1. In HTML, `rowspan="0"` means "to the end of the section", so a caller that reads HTML has to work that number out first.
+- An import that would have 2^56 columns or more is refused as too large, whatever the limit.
 - Pasting a table with no positions, inserting or deleting 0 lines, merging one cell and splitting a single position all change nothing. Such a merge doesn't call `combine`.
 - An arrow key keeps the cursor's own row or column as it crosses a merged cell. Neither arrows nor Tab wrap around the grid.
 - Repairs are listed row by row, with a row's resized cells before its gaps, each from left to right. A cell's row span comes before its column span. A run of blank cells in one row is one repair.

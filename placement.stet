@@ -19,14 +19,17 @@ TooLarge is Shown {
 // `areas` has an area for each cell, in the same shape as the rows that they came in.
 pub data Placement { areas: List<List<Area>>, column_count: Size }
 
-// How far the last cell that covered a column goes.
+// How far the last cell that began in a column goes.
 data Column {
   free_from: Size = 0,  // The first row that it doesn't reach.
   asked_end: u64 = 0,  // The column after all that it asked for, which may be too large for an Int.
 }
 
+// Cells are first placed as though the grid were this wide, which no grid can be.
+pub const endless: Size = Size.largest()
+
 // Begins each cell in the first column of its row that no earlier cell asked for. A cell is cut
-// short where it would pass the last row or run into one from a row above.
+// short where it would pass the last row or column, or run into one from a row above.
 pub fn place<T: Owned>(rows: [List<SpanningCell<T>>], max_positions: Size) -> Placement
     fails TooLarge {
   claim if succeeds {
@@ -38,6 +41,7 @@ pub fn place<T: Owned>(rows: [List<SpanningCell<T>>], max_positions: Size) -> Pl
 
   claim if succeeds { result.is_layout_of(rows) }
   claim if succeeds { result.follows_html(rows) }
+  claim if succeeds { result.needs_last_column() }
 
   // There's only one right answer, and it's refused only if it's too large.
   claim every other: Placement {
@@ -46,39 +50,135 @@ pub fn place<T: Owned>(rows: [List<SpanningCell<T>>], max_positions: Size) -> Pl
     }
   }
 
-  // This ends at the last column that a cell covers, however many more were asked for.
+  var areas = place_in_full(rows, max_positions)
+  spec full = areas
+  column_count = max(shortest_row(areas), columns_to_begin(areas))
+  prove is_width_for(column_count, full)
+  if column_count == endless or (rows.size > 0 and column_count > max_positions / rows.size) {
+    fail TooLarge { max_positions }
+  }
+
+  narrow(edit areas, column_count)
+  placement = Placement { areas, column_count }
+  proof narrowing_moves_no_cell(placement, full, rows)
+  proof narrowing_leaves_no_spare_column(placement, full)
+  proof layout_is_orderly(placement, rows)
+  proof layout_follows_html(placement, rows)
+  placement
+}
+
+// Places the cells before the last column is known. It fails if one would begin too far right.
+fn place_in_full<T: Owned>(rows: [List<SpanningCell<T>>], max_positions: Size) -> List<List<Area>>
+    fails TooLarge {
+  claim if succeeds { are_rows_of(result, rows, endless) }
+  claim every other: List<List<Area>> {
+    if are_rows_of(other, rows, endless) {
+      if succeeds {
+        result == other
+      } else {
+        any areas in other {
+          any area in areas { rows.size * (area.columns.start + 1) > max_positions }
+        }
+      }
+    }
+  }
+
+  // This ends at the last column where a cell begins, however many more are covered or asked for.
   var columns = List<Column>(), placed = List<List<Area>>()
   for row in 0..rows.size {
-    invariant is_orderly(placed, rows.size, columns.size)
-
     // The list is all that a row needs to know of those above it.
     invariant tracks(columns, rows, placed, row)
-    invariant every other: Placement {
-      if other.is_layout_of(rows) { placed == other.areas[..row] }
+    invariant every other: List<List<Area>> {
+      if are_rows_of(other, rows, endless) { placed == other[..row] }
     }
 
-    invariant every r in 0..row { is_row_of(placed[r], rows, r, placed[..r]) }
+    invariant every r in 0..row { is_row_of(placed[r], rows, r, placed[..r], endless) }
 
+    proof covered_was_asked(placed, rows)
     areas = place_row(rows, row, max_positions, edit columns, proof_only(placed))
-
-    // A cell from above that has one of this row's new columns has ended.
-    prove every earlier in placed {
-      every other in earlier {
-        every area in areas { not other.overlaps(area) }
-      }
-    } by {
-      spec shared = Position(row, max(other.columns.start, area.columns.start))
-      prove if other.overlaps(area) {
-        other.has(shared) and area.has(shared) and covers(placed, shared)
-      }
-    }
-
     placed.push(areas)
   }
 
-  placement = Placement { areas: placed, column_count: columns.size }
-  proof layout_follows_html(placement, rows)
-  placement
+  placed
+}
+
+// The length of the shortest row. Each reaches to the last column that a cell covers in it.
+fn shortest_row(placed: [List<Area>]) -> Size {
+  proved require every areas in placed {
+    every area in areas { area.rows.end <= placed.size }
+  }
+
+  claim result == 0
+    or (placed.size > 0 and every row in 0..placed.size { reaches(placed, row, result) })
+  claim placed.size == 0 or any row in 0..placed.size { not reaches(placed, row, result + 1) }
+
+  var lengths = List.filled(placed.size, Size(0))
+  for done, areas in placed {
+    invariant lengths.size == placed.size
+    invariant every row, length in lengths {
+      every least in 1..=endless + 1 { (least <= length) == reaches(placed[..done], row, least) }
+    }
+
+    lengthen(edit lengths, areas)
+  }
+
+  lengths.min() else 0
+}
+
+// Makes each row at least long enough for the areas that are in it.
+fn lengthen(edit lengths: List<Size>, areas: [Area]) {
+  proved require every area in areas { area.rows.end <= lengths.size }
+  claim lengths.size == old lengths.size
+  claim every row, length in lengths {
+    every least in 1..=endless + 1 {
+      (least <= length)
+        == (least <= (old lengths)[row]
+          or any area in areas { area.rows.has(row) and least <= area.columns.end })
+    }
+  }
+
+  for area in areas {
+    for edit length in lengths[area.rows.start..area.rows.end] {
+      length = max(length, area.columns.end)
+    }
+  }
+}
+
+// The fewest columns that let every cell begin.
+fn columns_to_begin(placed: [List<Area>]) -> Size {
+  claim every areas in placed {
+    every area in areas { area.columns.start < result }
+  }
+
+  claim result == 0 or begins_in(placed, result - 1)
+
+  var count: Size = 0
+  for areas in placed {
+    for area in areas { count = max(count, area.columns.start + 1) }
+  }
+
+  count
+}
+
+// Ends each area at the last column, if it reaches further.
+fn narrow(edit placed: List<List<Area>>, column_count: Size) {
+  proved require every areas in placed {
+    every area in areas { area.columns.start < column_count }
+  }
+
+  claim is_narrowed(placed, old placed, column_count)
+
+  for edit areas in placed { narrow_row(edit areas, column_count) }
+}
+
+fn narrow_row(edit areas: List<Area>, column_count: Size) {
+  proved require every area in areas { area.columns.start < column_count }
+  claim areas.size == old areas.size
+    and every i, area in areas { is_narrowed_area(area, (old areas)[i], column_count) }
+
+  for edit area in areas {
+    area = Area(area.rows, Span(area.columns.start, min(area.columns.end, column_count)))
+  }
 }
 
 // Places the cells that begin in one row.
@@ -91,28 +191,22 @@ fn place_row<T: Owned>(
 ) -> List<Area> fails TooLarge {
   require row < rows.size
   proved require above.size == row and tracks(columns, rows, above, row)
+  proved require every p: Position {
+    if covers(above, p) { is_asked(rows, above, p.row, p.column) }
+  }
+
   spec before = old columns
-  claim if succeeds {
-    result.size == rows[row].size and is_row_placed(result, Span(row, rows.size), before, columns)
-  }
-
-  claim if succeeds { is_row_of(result, rows, row, above) }
+  claim if succeeds { is_row_of(result, rows, row, above, endless) }
   claim if succeeds { tracks(columns, rows, above + [result], row + 1) }
-  claim if succeeds {
-    columns.size == before.size or any area in result { area.columns.end == columns.size }
-  }
-
   claim every other: List<Area> {
-    if is_row_of(other, rows, row, above) {
+    if is_row_of(other, rows, row, above, endless) {
       if succeeds {
         result == other
       } else {
-        any area in other { rows.size * area.columns.end > max_positions }
+        any area in other { rows.size * (area.columns.start + 1) > max_positions }
       }
     }
   }
-
-  claim if rows.size * before.size <= max_positions { rows.size * columns.size <= max_positions }
 
   max_columns = max_positions / rows.size
 
@@ -121,17 +215,18 @@ fn place_row<T: Owned>(
   for done, cell in rows[row] {
     invariant areas.size == done and end == end_of(areas, done)
     invariant end <= asked_end and asked_end == asked_end_of(rows[row], areas, done)
-    invariant columns.size == max(before.size, end)
+    invariant before.size <= columns.size <= max(before.size, end)
     invariant every c in end..columns.size { columns[c] == before[c] }
     invariant every c, column in columns { column.free_from == 0 or c < column.asked_end }
     invariant every c, column in before {
       if c < end and column.free_from > row { column.asked_end <= asked_end }
     }
 
-    // The list marks what the rows above took, and what this row has taken so far.
+    // The list marks the left sides of the cells above, and of this row's so far.
     invariant every p: Position {
       if p.row >= row {
-        is_reached(columns, p) == (is_reached(before, p) or any area in areas { area.has(p) })
+        is_reached(columns, p)
+          == (is_reached(before, p) or any area in areas { is_left_side(area, p) })
       }
     }
 
@@ -144,11 +239,19 @@ fn place_row<T: Owned>(
     }
 
     invariant every i in 0..done {
-      is_area_of(areas[i], rows[row][i], rows, row, asked_end_of(rows[row], areas, i), above)
+      is_area_of(
+        areas[i],
+        rows[row][i],
+        rows,
+        row,
+        asked_end_of(rows[row], areas, i),
+        above,
+        endless,
+      )
     }
 
     invariant every other: List<Area> {
-      if is_row_of(other, rows, row, above) { areas == other[..done] }
+      if is_row_of(other, rows, row, above, endless) { areas == other[..done] }
     }
 
     spec from = asked_end
@@ -162,25 +265,22 @@ fn place_row<T: Owned>(
     }
 
     prove every other: List<Area> {
-      if is_row_of(other, rows, row, above) { other[done].columns.start == unasked }
+      if is_row_of(other, rows, row, above, endless) { other[done].columns.start == unasked }
     }
 
-    start = Size.of(unasked) else fail TooLarge { max_positions }
+    if unasked >= u64(max_columns) { fail TooLarge { max_positions } }
+    start = Size(unasked)
     wanted = max(cell.column_span, 1)
-    width = free_width(columns, row, start, wanted)
+    end = start + free_width(columns, row, start, min(wanted, endless - start))
+    proof cells_are_met_at_left_sides(above, row, Span(start, end))
 
     // Any right answer has this same area next.
+    prove end - start == wanted or end == endless or covers(above, Position(row, end))
     prove every other: List<Area> {
-      if is_row_of(other, rows, row, above) { other[done].columns.end == start + width }
-    } by {
-      if is_row_of(other, rows, row, above) {
-        prove width == wanted or covers(above, Position(row, start + width))
-      }
+      if is_row_of(other, rows, row, above, endless) { other[done].columns.end == end }
     }
 
-    if width > max_columns - start { fail TooLarge { max_positions } }
     bottom = row + cell.row_span.clamp(1, rows.size - row)
-    end = start + width
     asked_end = unasked + u64(wanted)
     placed = Area(Span(row, bottom), Span(start, end))
     mark(edit columns, placed, asked_end)
@@ -190,38 +290,33 @@ fn place_row<T: Owned>(
   areas
 }
 
-// Records a new cell in the columns that it covers.
+// Records a new cell in the column where it begins, so that a wide one costs no more.
 fn mark(edit columns: List<Column>, area: Area, asked_end: u64) {
   spec before = old columns
-  proved require every c, column in columns {
-    if area.columns.has(c) { column.free_from <= area.rows.start }
-  }
-
+  spec first = area.columns.start
+  proved require first >= columns.size or columns[first].free_from <= area.rows.start
   proved require area.columns.end <= asked_end
-  claim columns.size == max(before.size, area.columns.end)
+  claim columns.size == max(before.size, first + 1)
   claim every c, column in columns {
-    if area.columns.has(c) {
+    if c == first {
       column == Column { free_from: area.rows.end, asked_end }
     } else {
       column == if c < before.size { before[c] } else { Column {} }
     }
   }
 
-  // Those columns were free, so no cell that still asks for anything is forgotten.
+  // That column was free, so no cell that still asks for anything is forgotten.
   claim every p: Position {
     if p.row >= area.rows.start {
-      is_reached(columns, p) == (is_reached(before, p) or area.has(p))
+      is_reached(columns, p) == (is_reached(before, p) or is_left_side(area, p))
         and is_reserved(columns, p)
           == (is_reserved(before, p)
             or (p.row < area.rows.end and area.columns.start <= p.column < asked_end))
     }
   }
 
-  Span { start, end } = area.columns
-  columns.grow_to(end, Column {})
-
-  // Most cells have one column, and for those a loop is quicker than `fill`.
-  for edit column in columns[start..end] { column = Column { free_from: area.rows.end, asked_end } }
+  columns.grow_to(area.columns.start + 1, Column {})
+  columns[area.columns.start] = Column { free_from: area.rows.end, asked_end }
 }
 
 // The first column, at or after `from`, that no cell from above asked for. The search starts back
@@ -248,9 +343,9 @@ fn first_unasked(columns: [Column], row: Size, next: Size, from: u64) -> u64 {
   first
 }
 
-// How many columns a cell can have, given that the one at `start` is free. So are those past the
-// end of the list. A cell from above that's in the way of a lower row is in the way of this one
-// too, so one row is enough.
+// How many columns a cell can have, given that the one at `start` is free. It stops where a cell
+// from above begins. One that's in the way of a lower row is in the way of this one too, so one row
+// is enough.
 fn free_width(columns: [Column], row: Size, start: Size, wanted: Int) -> Int {
   require wanted >= 1
   claim 1 <= result <= wanted
@@ -303,32 +398,90 @@ pub spec fn is_asked_by<T: Owned>(
   }
 }
 
-// Whether this is where the cells of these rows belong, with no more columns than they need.
+// Whether this is where the cells of these rows belong. They're where they would be if there were
+// no last column, but narrowed to the width that those areas call for.
 pub spec fn Placement.is_layout_of<T: Owned>(self, rows: [List<SpanningCell<T>>]) -> Bool {
-  @areas.size == rows.size
-    and (every row, areas in @areas { is_row_of(areas, rows, row, @areas[..row]) })
-    and (every areas in @areas {
-      every area in areas { area.columns.end <= @column_count }
-    })
-    and (@column_count == 0 or any areas in @areas {
-      any area in areas { area.columns.end == @column_count }
-    })
+  @column_count < endless
+    and are_rows_of(@areas, rows, @column_count)
+    and any full: List<List<Area>> {
+      are_rows_of(full, rows, endless)
+        and is_width_for(@column_count, full)
+        and is_narrowed(@areas, full, @column_count)
+    }
 }
 
-// Whether this is where the cells that begin in a row belong, under the areas of `above`.
+// Whether a width is that of the shortest row, or just enough for every cell to begin, whichever is
+// more.
+pub spec fn is_width_for(width: Int, full: [List<Area>]) -> Bool {
+  (every areas in full {
+    every area in areas { area.columns.start < width }
+  })
+    and (full.size == 0 or any row in 0..full.size { not reaches(full, row, width + 1) })
+    and (width == 0
+      or begins_in(full, width - 1)
+      or (full.size > 0 and every row in 0..full.size { reaches(full, row, width) }))
+}
+
+// Whether a cell makes a row at least this long.
+pub spec fn reaches(placed: [List<Area>], row: Int, length: Int) -> Bool {
+  any areas in placed {
+    any area in areas { area.rows.has(row) and length <= area.columns.end }
+  }
+}
+
+pub spec fn begins_in(placed: [List<Area>], column: Int) -> Bool {
+  any areas in placed {
+    any area in areas { area.columns.start == column }
+  }
+}
+
+// Whether these are the areas of `full`, each ending at the last column if it reached further.
+pub spec fn is_narrowed(placed: [List<Area>], full: [List<Area>], width: Int) -> Bool {
+  placed.size == full.size and every row, areas in placed {
+    areas.size == full[row].size
+      and every i, area in areas { is_narrowed_area(area, full[row][i], width) }
+  }
+}
+
+spec fn is_narrowed_area(area: Area, full: Area, width: Int) -> Bool {
+  area.rows == full.rows
+    and area.columns.start == full.columns.start
+    and area.columns.end == min(full.columns.end, width)
+}
+
+// Whether a cell begins in the last column, or every row has one there.
+pub spec fn Placement.needs_last_column(self) -> Bool {
+  @column_count == 0
+    or begins_in(@areas, @column_count - 1)
+    or every row in 0..@areas.size { covers(@areas, Position(row, @column_count - 1)) }
+}
+
+// Whether this is where the cells of these rows belong in a grid of some width.
+pub spec fn are_rows_of<T: Owned>(
+  placed: [List<Area>],
+  rows: [List<SpanningCell<T>>],
+  width: Int,
+) -> Bool {
+  placed.size == rows.size
+    and every row, areas in placed { is_row_of(areas, rows, row, placed[..row], width) }
+}
+
+// The same, for the cells that begin in one row, under the areas of `above`.
 pub spec fn is_row_of<T: Owned>(
   areas: [Area],
   rows: [List<SpanningCell<T>>],
   row: Int,
   above: [List<Area>],
+  width: Int,
 ) -> Bool {
   0 <= row < rows.size and areas.size == rows[row].size and every i in 0..areas.size {
-    is_area_of(areas[i], rows[row][i], rows, row, asked_end_of(rows[row], areas, i), above)
+    is_area_of(areas[i], rows[row][i], rows, row, asked_end_of(rows[row], areas, i), above, width)
   }
 }
 
 // Whether an area starts at the first column at or after `from` that no cell from above asked for,
-// and is as large as its cell asks, but for the last row and any cell from above that's in its way.
+// and is as large as its cell asks, but for the last row, the last column and any cell from above
+// that's in its way.
 pub spec fn is_area_of<T: Owned>(
   area: Area,
   cell: SpanningCell<T>,
@@ -336,16 +489,18 @@ pub spec fn is_area_of<T: Owned>(
   row: Int,
   from: Int,
   above: [List<Area>],
+  width: Int,
 ) -> Bool {
   Span { start, end } = area.columns
   wanted = max(cell.column_span, 1)
   area.rows.start == row
     and area.rows.size() == min(max(cell.row_span, 1), rows.size - row)
     and from <= start
+    and end <= width
     and (every column in from..=start { is_asked(rows, above, row, column) == (column < start) })
     and (every column in start..end { not covers(above, Position(area.rows.start, column)) })
     and (end - start == wanted
-      or (end - start < wanted and covers(above, Position(area.rows.start, end))))
+      or (end - start < wanted and (end == width or covers(above, Position(area.rows.start, end)))))
 }
 
 // The column after all that the first `count` cells of a row asked for.
@@ -365,8 +520,18 @@ pub spec fn covers(placed: [List<Area>], p: Position) -> Bool {
   }
 }
 
-// Whether the columns say just which positions are covered, and which were asked for, from this row
-// down.
+spec fn is_left_side(area: Area, p: Position) -> Bool {
+  area.rows.has(p.row) and p.column == area.columns.start
+}
+
+spec fn has_left_side(placed: [List<Area>], p: Position) -> Bool {
+  any areas in placed {
+    any area in areas { is_left_side(area, p) }
+  }
+}
+
+// Whether the columns say just which positions are on a cell's left side, and which were asked for,
+// from this row down.
 spec fn tracks<T: Owned>(
   columns: [Column],
   rows: [List<SpanningCell<T>>],
@@ -375,7 +540,7 @@ spec fn tracks<T: Owned>(
 ) -> Bool {
   (every c, column in columns { column.free_from == 0 or c < column.asked_end })
     and (every p: Position {
-      if p.row >= row { is_reached(columns, p) == covers(placed, p) }
+      if p.row >= row { is_reached(columns, p) == has_left_side(placed, p) }
     })
     and every p: Position {
       if row <= p.row < rows.size {
@@ -414,24 +579,4 @@ pub spec fn is_in_order(areas: [Area]) -> Bool {
   every j in 0..areas.size {
     every i in 0..j { areas[i].columns.end <= areas[j].columns.start }
   }
-}
-
-spec fn is_taken(columns: [Column], area: Area) -> Bool {
-  area.columns.end <= columns.size
-    and every c in area.columns.start..area.columns.end { columns[c].free_from >= area.rows.end }
-}
-
-// Whether a row's areas took only columns that were free before, and are marked as taken after.
-spec fn is_row_placed(areas: [Area], rows_left: Span, before: [Column], after: [Column]) -> Bool {
-  after.size >= before.size
-    and (every c, column in before { after[c].free_from >= column.free_from })
-    and is_in_order(areas)
-    and every area in areas {
-      area.rows.start == rows_left.start
-        and area.rows.end <= rows_left.end
-        and is_taken(after, area)
-        and every column in 0..before.size {
-          if area.columns.has(column) { before[column].free_from <= rows_left.start }
-        }
-    }
 }

@@ -1,7 +1,7 @@
 // Lists how a grid differs from the rows that it was built from.
 
 import ./geometry { Area, Axis, Position, Span }
-import ./placement { Placement, SpanningCell, covers }
+import ./placement { Placement, SpanningCell, are_rows_of, covers }
 
 // A span that was changed. The cell is rows[row][index] of the rows that were passed in.
 pub data Resize { row: Size, index: Size, axis: Axis, from: Int, to: Size }
@@ -9,6 +9,7 @@ pub data Resize { row: Size, index: Size, axis: Axis, from: Int, to: Size }
 pub type Repair =
   | invalid_span(Resize)  // A span was less than 1, and is now 1.
   | past_last_row(Resize)  // A cell was shortened to end at the last row.
+  | past_last_column(Resize)  // A cell was narrowed to end at the last column.
   | overlap(Resize)  // A cell was narrowed to stop before one from a row above.
   | gap(Area)  // No cell reached this part of a row, so each position there got a blank one.
 
@@ -17,6 +18,7 @@ Repair is Shown {
     match self {
       :invalid_span(resize) => resize.describe("since a span can't be less")
       :past_last_row(resize) => resize.describe("to end at the last row")
+      :past_last_column(resize) => resize.describe("to end at the last column")
       :overlap(resize) => resize.describe("to avoid a cell from above")
       :gap(area) => {
         cells = area.columns.size().with_noun("blank cell", "blank cells")
@@ -33,7 +35,7 @@ fn Resize.describe(self, reason: Str) -> Text {
 
 // Returns the repairs row by row. In each row the resized cells come first, and then the gaps.
 pub fn list<T: Owned>(rows: [List<SpanningCell<T>>], placed: Placement) -> List<Repair> {
-  proved require placed.is_layout_of(rows)
+  proved require are_rows_of(placed.areas, rows, placed.column_count)
   claim every repair in result { was_made(repair, rows, placed) }
   claim tells_all(result, rows, placed, rows.size)
   claim is_in_order(result)
@@ -64,7 +66,7 @@ pub fn list<T: Owned>(rows: [List<SpanningCell<T>>], placed: Placement) -> List<
       if p.row == row { is_reached(free_from, p) == covers(placed.areas, p) }
     }
 
-    resizes = resizes_in(row, rows[row], areas)
+    resizes = resizes_in(row, rows[row], areas, placed.column_count)
     gaps = gaps_in(row, free_from)
     repairs.append(resizes)
     repairs.append(gaps)
@@ -73,13 +75,18 @@ pub fn list<T: Owned>(rows: [List<SpanningCell<T>>], placed: Placement) -> List<
   repairs
 }
 
-fn resizes_in<T: Owned>(row: Size, cells: [SpanningCell<T>], areas: [Area]) -> List<Repair> {
+fn resizes_in<T: Owned>(
+  row: Size,
+  cells: [SpanningCell<T>],
+  areas: [Area],
+  column_count: Size,
+) -> List<Repair> {
   require cells.size == areas.size
   claim every repair in result {
     resize_of(repair) is some(resize)
       and resize.row == row
       and is_resize_of(resize, cells, areas)
-      and repair == explain(resize)
+      and repair == explain(resize, areas[resize.index], column_count)
   }
 
   claim tells_resizes(result, row, cells, areas)
@@ -91,24 +98,25 @@ fn resizes_in<T: Owned>(row: Size, cells: [SpanningCell<T>], areas: [Area]) -> L
       resize_of(repair) is some(resize)
         and resize.row == row
         and is_resize_of(resize, cells, areas)
-        and repair == explain(resize)
+        and repair == explain(resize, areas[resize.index], column_count)
         and resize.index < index
     }
 
     cell = cells[index]
     tall = Resize { row, index, axis: :rows, from: cell.row_span, to: area.rows.size() }
     wide = Resize { row, index, axis: :columns, from: cell.column_span, to: area.columns.size() }
-    if tall.to != tall.from { repairs.push(explain(tall)) }
-    if wide.to != wide.from { repairs.push(explain(wide)) }
+    if tall.to != tall.from { repairs.push(explain(tall, area, column_count)) }
+    if wide.to != wide.from { repairs.push(explain(wide, area, column_count)) }
   }
 
   repairs
 }
 
-fn explain(resize: Resize) -> Repair {
+fn explain(resize: Resize, area: Area, column_count: Size) -> Repair {
   if resize.from < 1 { return :invalid_span(resize) }
   match resize.axis {
     :rows => :past_last_row(resize)
+    :columns if area.columns.end == column_count => :past_last_column(resize)
     :columns => :overlap(resize)
   }
 }
@@ -170,8 +178,8 @@ pub spec fn was_made<T: Owned>(
   if repair is :invalid_span(_) { return resize.from < 1 and resize.to == 1 }
   resize.to < resize.from and match resize.axis {
     :rows => repair is :past_last_row(_) and area.rows.end == rows.size
-    :columns =>
-      repair is :overlap(_) and covers(placed.areas[..row], Position(row, area.columns.end))
+    :columns => (repair is :past_last_column(_) and area.columns.end == placed.column_count)
+      or (repair is :overlap(_) and covers(placed.areas[..row], Position(row, area.columns.end)))
   }
 }
 
@@ -244,7 +252,8 @@ pub spec fn tells_gap(repairs: [Repair], p: Position) -> Bool {
 
 pub spec fn resize_of(repair: Repair) -> Resize? {
   match repair {
-    :invalid_span(resize) | :past_last_row(resize) | :overlap(resize) => resize
+    :invalid_span(resize) | :past_last_row(resize) | :past_last_column(resize) | :overlap(resize) =>
+      resize
     :gap(_) => none
   }
 }
@@ -257,7 +266,7 @@ pub spec fn is_in_order(repairs: [Repair]) -> Bool {
 // Its row, then whether it's a gap, and then how far along the row it is.
 pub spec fn rank(repair: Repair) -> (Int, Int, Int) {
   match repair {
-    :invalid_span(resize) | :past_last_row(resize) | :overlap(resize) =>
+    :invalid_span(resize) | :past_last_row(resize) | :past_last_column(resize) | :overlap(resize) =>
       (resize.row, 0, 2 * resize.index + if resize.axis is :rows { 0 } else { 1 })
     :gap(area) => (area.rows.start, 1, area.columns.start)
   }

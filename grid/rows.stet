@@ -9,6 +9,8 @@ pub type TooLarge = placement.TooLarge
 
 // Builds a grid from rows that may be uneven, and lists the repairs that it made. Each cell begins
 // in the first column of its row that no earlier cell asked for, as in HTML, and none is dropped.
+// The grid is as wide as its shortest row, or just wide enough for every cell to begin, whichever
+// is more. A cell that reaches further is narrowed, even if its span was meant.
 //
 // A few cells with huge spans can ask for any amount of memory, so pass `max_positions` if the
 // rows come from a document that you don't trust.
@@ -58,13 +60,7 @@ pub fn Grid.from_rows(
   }
 
   // A span never adds a last column that some row doesn't reach, unless a cell begins there.
-  claim if succeeds and result.0.column_count() > 0 {
-    spec areas = placement.place(rows, max_positions).areas
-    spec last = result.0.column_count() - 1
-    (any row in areas {
-      any area in row { area.columns.start == last }
-    }) or every row in 0..rows.size { placement.covers(areas, Position(row, last)) }
-  }
+  claim if succeeds { placement.place(rows, max_positions).needs_last_column() }
 
   // Every repair is listed, once and in order, and nothing else is.
   claim every wanted: Placement {

@@ -1,9 +1,10 @@
-// Why placing a row's cells from left to right begins each where HTML's rules do.
+// Why placing a row's cells from left to right begins each where HTML's rules do, and why narrowing
+// them afterwards spoils nothing.
 
 part of placement
 
 proof fn layout_follows_html<T: Owned>(placed: Placement, rows: [List<SpanningCell<T>>]) {
-  require placed.is_layout_of(rows)
+  require are_rows_of(placed.areas, rows, placed.column_count)
   claim placed.follows_html(rows)
 
   prove every row, areas in placed.areas {
@@ -15,7 +16,7 @@ proof fn layout_follows_html<T: Owned>(placed: Placement, rows: [List<SpanningCe
       }
     }
   } by {
-    asked_up_to(areas, rows, row, placed.areas[..row], i)
+    asked_up_to(areas, rows, row, placed.areas[..row], placed.column_count, i)
   }
 }
 
@@ -26,9 +27,10 @@ proof fn asked_up_to<T: Owned>(
   rows: [List<SpanningCell<T>>],
   row: Size,
   above: [List<Area>],
+  width: Int,
   count: Size,
 ) {
-  require is_row_of(areas, rows, row, above) and count <= areas.size
+  require is_row_of(areas, rows, row, above, width) and count <= areas.size
 
   spec end = asked_end_of(rows[row], areas, count)
   claim every column in 0..end {
@@ -39,5 +41,93 @@ proof fn asked_up_to<T: Owned>(
 
   decreases count
 
-  if count > 0 { asked_up_to(areas, rows, row, above, count - 1) }
+  if count > 0 { asked_up_to(areas, rows, row, above, width, count - 1) }
+}
+
+proof fn layout_is_orderly<T: Owned>(placed: Placement, rows: [List<SpanningCell<T>>]) {
+  require are_rows_of(placed.areas, rows, placed.column_count)
+  claim is_orderly(placed.areas, rows.size, placed.column_count)
+
+  prove every row, areas in placed.areas {
+    every j in 0..areas.size {
+      every i in 0..j { areas[i].columns.end <= areas[j].columns.start }
+    }
+  } by {
+    asked_up_to(areas, rows, row, placed.areas[..row], placed.column_count, j)
+  }
+
+  prove every row, areas in placed.areas {
+    every area in areas {
+      every above in 0..row {
+        every other in placed.areas[above] { not other.overlaps(area) }
+      }
+    }
+  } by {
+    spec shared = Position(row, max(other.columns.start, area.columns.start))
+    prove if other.overlaps(area) {
+      other.has(shared) and area.has(shared) and covers(placed.areas[..row], shared)
+    }
+  }
+}
+
+proof fn covered_was_asked<T: Owned>(placed: [List<Area>], rows: [List<SpanningCell<T>>]) {
+  require every r in 0..placed.size { is_row_of(placed[r], rows, r, placed[..r], endless) }
+  claim every p: Position {
+    if covers(placed, p) { is_asked(rows, placed, p.row, p.column) }
+  }
+}
+
+// Going right from a free position, the first one that's covered is on a cell's left side.
+proof fn cells_are_met_at_left_sides(placed: [List<Area>], row: Int, columns: Span) {
+  require not covers(placed, Position(row, columns.start))
+  require every column in columns.start + 1..columns.end {
+    not has_left_side(placed, Position(row, column))
+  }
+
+  claim every column in columns.start..columns.end { not covers(placed, Position(row, column)) }
+}
+
+// Narrowing changes nothing that was asked for, nor what's covered in the columns that are left.
+proof fn narrowing_moves_no_cell<T: Owned>(
+  placed: Placement,
+  full: [List<Area>],
+  rows: [List<SpanningCell<T>>],
+) {
+  require are_rows_of(full, rows, endless) and is_narrowed(placed.areas, full, placed.column_count)
+  require placed.column_count < endless
+  claim are_rows_of(placed.areas, rows, placed.column_count)
+
+  prove every row, areas in placed.areas {
+    is_row_of(areas, rows, row, placed.areas[..row], placed.column_count)
+  } by {
+    prove every column: Int {
+      is_asked(rows, placed.areas[..row], row, column) == is_asked(rows, full[..row], row, column)
+    }
+
+    prove every column in 0..placed.column_count {
+      covers(placed.areas[..row], Position(row, column))
+        == covers(full[..row], Position(row, column))
+    }
+  }
+}
+
+proof fn narrowing_leaves_no_spare_column(placed: Placement, full: [List<Area>]) {
+  spec width = placed.column_count
+
+  require is_width_for(width, full) and is_narrowed(placed.areas, full, width)
+
+  claim placed.needs_last_column()
+
+  prove if begins_in(full, width - 1) { begins_in(placed.areas, width - 1) }
+  prove every row in 0..full.size {
+    if reaches(full, row, width) { covers(placed.areas, Position(row, width - 1)) }
+  } by {
+    prove every r, areas in full {
+      every i, area in areas {
+        if area.rows.has(row) and width <= area.columns.end {
+          placed.areas[r][i].has(Position(row, width - 1))
+        }
+      }
+    }
+  }
 }

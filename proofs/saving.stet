@@ -46,8 +46,43 @@ proof fn saved_rows_are_placed_as_they_were<T: Owned + Copy>(
   require grid.is_saved_as(rows, placed.areas)
   claim placed.is_layout_of(rows)
 
+  saved_rows_fit(grid, rows, placed, grid.column_count())
+  saved_rows_fit(grid, rows, placed, placement.endless)
+
+  // Every row reaches the last column.
+  prove every row in 0..rows.size {
+    grid.column_count() == 0 or placement.reaches(placed.areas, row, grid.column_count())
+  } by {
+    if grid.column_count() > 0 {
+      spec last = Position(row, grid.column_count() - 1)
+      layout.is_covered(grid.layout, last)
+      layout.shares_cell(grid.layout, last, grid.area(last).top_left())
+      prove placed.areas[grid.area(last).rows.start].has(grid.area(last))
+    }
+  }
+
+  prove not placement.reaches(placed.areas, 0, grid.column_count() + 1)
+  prove placement.is_width_for(grid.column_count(), placed.areas)
+  prove placement.is_narrowed(placed.areas, placed.areas, grid.column_count())
+}
+
+// The saved cells have their own areas in any grid that's wide enough.
+proof fn saved_rows_fit<T: Owned + Copy>(
+  grid: Grid<T>,
+  rows: [List<SpanningCell<T>>],
+  placed: Placement,
+  width: Size,
+) {
+  require placed.areas.size == grid.row_count() and grid.column_count() <= width
+  require every row, areas in placed.areas {
+    grid.layout.lists_row(areas, row, grid.column_count())
+  }
+
+  require grid.is_saved_as(rows, placed.areas)
+  claim placement.are_rows_of(placed.areas, rows, width)
+
   prove every row, areas in placed.areas {
-    placement.is_row_of(areas, rows, row, placed.areas[..row])
+    placement.is_row_of(areas, rows, row, placed.areas[..row], width)
   } by {
     covered_from_above(grid.layout, placed.areas, row)
 
@@ -65,18 +100,12 @@ proof fn saved_rows_are_placed_as_they_were<T: Owned + Copy>(
         row,
         placement.end_of(areas, i),
         placed.areas[..row],
+        width,
       )
     } by {
       starts_at_first_free_column(grid.layout, areas, row, i)
       layout.is_covered(grid.layout, areas[i].top_left())
     }
-  }
-
-  if grid.column_count() > 0 {
-    spec corner = Position(0, grid.column_count() - 1)
-    layout.is_covered(grid.layout, corner)
-    layout.shares_cell(grid.layout, corner, grid.area(corner).top_left())
-    prove placed.areas[0].has(grid.area(corner))
   }
 }
 

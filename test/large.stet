@@ -3,6 +3,7 @@
 
 import mergegrid { Area, Axis, Grid, Position, SpanningCell, WouldTear }
 import random
+import system
 
 data WrongAnswer { step: Text }
 
@@ -114,6 +115,16 @@ fn import_overlaps() {
   })
 
   timed("stairs of tall narrowed cells", () => fills_a_million(stairs))
+
+  // Even with no limit, nothing is spent on the columns that are dropped.
+  banners = List.filled_by(500_000, row => {
+    if row == 250_000 { List.filled(2, spanning(1, 1)) } else { [spanning(1, widest)] }
+  })
+
+  timed("every row but one is full width", () => {
+    fills_a_million(banners)
+      and Grid<Int>.from_rows(banners, 0, system.no_limit).0.column_count() == 2
+  })
 }
 
 fn position(axis: Axis, line: Int, across: Int) -> Position {

@@ -378,7 +378,10 @@ fn repairs_of(listed: [List<Listed>], model: Model, places: [List<Rect>]) -> Lis
       if tall.from > tall.to { repairs.push(:past_last_row(tall)) }
       wide = Resize { row, index, axis: :columns, from: cell.width, to: rect.right - rect.left }
       if wide.from < wide.to { repairs.push(:invalid_span(wide)) }
-      if wide.from > wide.to { repairs.push(:overlap(wide)) }
+      if wide.from > wide.to {
+        is_blocked = model.tile_at(row, rect.right) is some(tile) and tile.rect.top < row
+        repairs.push(if is_blocked { :overlap(wide) } else { :past_last_column(wide) })
+      }
     }
 
     var start = 0
@@ -427,7 +430,10 @@ test "uneven rows are placed as the model places them, and every repair is liste
   var blanks = List<Rect>()
   for repair in repairs {
     match repair {
-      :invalid_span(resize) | :past_last_row(resize) | :overlap(resize) => {
+      :invalid_span(resize)
+          | :past_last_row(resize)
+          | :past_last_column(resize)
+          | :overlap(resize) => {
         edit cell = rows[resize.row][resize.index]
         edit span = if resize.axis is :rows { cell.row_span } else { cell.column_span }
         expect span == resize.from and span != resize.to

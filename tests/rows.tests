@@ -126,6 +126,39 @@ test "a full-width footer is narrowed, and its dropped columns don't count again
   ]
 }
 
+test "a grid is as wide as its shortest row, or wide enough for every cell to begin" {
+  expect built([[cell("Title", 1, 100)], [cell("a"), cell("b", 1, 3)], [cell("Foot", 1, 100)]]) == [
+    "Title < < < / a b < < / Foot < < <",
+    "row 0, cell 0: changed its column span from 100 to 4, to end at the last column",
+    "row 2, cell 0: changed its column span from 100 to 4, to end at the last column",
+  ]
+
+  expect built([[cell("a", 1, 3)], [cell("b", 1, 3)]]) == ["a < < / b < <"]
+  expect built([[cell("a")], [cell("b"), cell("c", 1, 3)]]) == [
+    "a . / b c",
+    "row 0: added 1 blank cell at column 1",
+    "row 1, cell 1: changed its column span from 3 to 1, to end at the last column",
+  ]
+}
+
+test "a row's length counts a cell from above, and is 0 if it has no cell" {
+  expect built([[cell("a", 2, 3)], []]) == ["a < < / ^ ^ ^"]
+  expect built([[cell("a", 1, 3)], []]) == [
+    "a / .",
+    "row 0, cell 0: changed its column span from 3 to 1, to end at the last column",
+    "row 1: added 1 blank cell at column 0",
+  ]
+}
+
+test "a row's length doesn't count the columns that a narrowed cell only asked for" {
+  expect built([[cell("a"), cell("b", 2), cell("c", 1, 9)], [cell("e", 1, 9)]]) == [
+    "a b c / e ^ .",
+    "row 0, cell 2: changed its column span from 9 to 1, to end at the last column",
+    "row 1, cell 0: changed its column span from 9 to 1, to avoid a cell from above",
+    "row 1: added 1 blank cell at column 2",
+  ]
+}
+
 test "a cell ends at the last row" {
   span = each(3, Int.max_value())
   expect built([[cell("a", span)], []])
@@ -161,7 +194,7 @@ test "no rows, or only empty ones, make a grid without positions" {
 }
 
 test "a grid that would be too large is refused before it's allocated" {
-  rows: List<List<SpanningCell<Text>>> = [[cell("a", 1, 3)], []]
+  rows: List<List<SpanningCell<Text>>> = [[cell("a", 2, 3)], []]
   expect Grid<Text>.from_rows(rows, ".", max_positions: 6) succeeds
   expect Grid<Text>.from_rows(rows, ".", max_positions: 5) fails TooLarge { max_positions: 5 }
   expect Grid<Text>.from_rows([[cell("a", 1, 1 << 40)]], ".", 1000) fails TooLarge { .. }
