@@ -201,6 +201,19 @@ test "a grid that would be too large is refused before it's allocated" {
   expect built([[cell("a"), cell("b", 1, Int.max_value())]]) fails TooLarge { .. }
 }
 
+fn width_with_no_limit_given(span: Int) -> Size {
+  (grid, repairs) = Grid<Text>.from_rows([[cell("a", 1, span)]], ".")
+  expect repairs.is_empty()
+  grid.column_count()
+}
+
+test "with no limit given, one huge span is refused" {
+  expect width_with_no_limit_given(1000) == 1000
+  for span in [10_000_001, 1_000_000_000_000] {
+    expect width_with_no_limit_given(span) fails TooLarge { max_positions: 10_000_000 }
+  }
+}
+
 test "a cell is listed only in the row where it begins" {
   expect grid_of("a < b / ^ ^ ^").to_rows() == [[cell("a", 2, 2), cell("b", 2)], []]
 }
