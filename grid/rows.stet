@@ -88,6 +88,23 @@ pub fn Grid.from_rows(
   (grid, repairs.list(rows, placed))
 }
 
+// A caller who gives no limit is still safe from any document, and still gets any that fits.
+pub proof fn import_is_limited_by_default<T: Owned + Copy>(
+  rows: [List<SpanningCell<T>>],
+  blank: T,
+) {
+  claim if Grid<T>.from_rows(rows, blank) succeeds {
+    spec grid = Grid<T>.from_rows(rows, blank).0
+    grid.row_count() * grid.column_count() <= 10_000_000
+  }
+
+  claim every wanted: Placement {
+    if wanted.is_layout_of(rows) and rows.size * wanted.column_count <= 10_000_000 {
+      Grid<T>.from_rows(rows, blank) succeeds
+    }
+  }
+}
+
 // Lists the cells that begin in each row, as a document would store them. from_rows turns them back
 // into the same grid with no repairs, except that a grid with no rows forgets its columns.
 pub fn Grid.to_rows(self) -> List<List<SpanningCell<T>>> {
