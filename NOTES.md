@@ -6,7 +6,7 @@
 3. Deleting a row or a column keeps the content of any cell that also extends into a surviving one. Inserting loses nothing.
 4. A merge hands me the content of every cell that it joins, once each, in reading order. So does a merge across, for each cell that it makes. Merging and splitting leave the other cells alone.
 5. A paste of one position reshapes no cell. A larger one arrives exactly as it was, loses only the cells that it covers completely, and names exactly those that it trims.
-6. Building from uneven rows loses no cell, and tells me of every repair.
+6. Building from uneven rows loses no cell, and tells me of every repair. It never makes more positions than my limit, or than 10,000,000 if I give none.
 7. An edit that's refused changes nothing. That includes a move, a sort, and a merge across whose `combine` fails on a later line.
 8. A grid that has rows, and is within the limit, comes back from `to_rows` and `from_rows` just as it was, with no repairs.
 9. An imported cell begins in the row and column where HTML's rules put it, once any span less than 1 has become 1.

@@ -12,7 +12,6 @@ part grid/reordering
 part grid/sorting
 part proofs/saving, proofs/reordering
 
-import system
 import ./geometry { is_cut, skip_lines }
 import ./grouping
 import ./layout { Layout }

@@ -12,12 +12,12 @@ pub type TooLarge = placement.TooLarge
 // The grid is as wide as its shortest row, or just wide enough for every cell to begin, whichever
 // is more. A cell that reaches further is narrowed, even if its span was meant.
 //
-// A few cells with huge spans can ask for any amount of memory, so pass `max_positions` if the
-// rows come from a document that you don't trust.
+// A few cells with huge spans could ask for any amount of memory, so a grid that would have more
+// than `max_positions` is refused before it's made.
 pub fn Grid.from_rows(
   rows: [List<SpanningCell<T>>],
   take blank: T,
-  max_positions: Size = system.default_decode_limit,
+  max_positions: Size = 10_000_000,
 ) -> (Grid<T>, List<Repair>) fails TooLarge {
   claim if succeeds {
     result.0.row_count() == rows.size

@@ -1,7 +1,7 @@
 // Takes tables of a million positions through each kind of edit, in shapes that would show up any
 // quadratic step, and prints how long each one took.
 
-import mergegrid { Area, Axis, Grid, Position, SpanningCell, WouldTear }
+import mergegrid { Area, Axis, Grid, Position, SpanningCell, TooLarge, WouldTear }
 import random
 import system
 
@@ -124,6 +124,24 @@ fn import_overlaps() {
   timed("every row but one is full width", () => {
     fills_a_million(banners)
       and Grid<Int>.from_rows(banners, 0, system.no_limit).0.column_count() == 2
+  })
+}
+
+fn import_at_the_default_limit() {
+  Console.print("Tables of ten million positions")
+  var rows: List<List<SpanningCell<Int>>> = List.filled(1000, [spanning(1, 10_000)])
+  timed("import with no limit given", () => total(Grid<Int>.from_rows(rows, 0).0) == 1000)
+  rows.push([spanning(1, 10_000)])
+  timed("refuse one more row", () => {
+    _ = Grid<Int>.from_rows(rows, 0) catch TooLarge(refusal) {
+      return refusal.max_positions == 10_000_000
+    }
+
+    false
+  })
+
+  timed("import it with a higher limit", () => {
+    total(Grid<Int>.from_rows(rows, 0, max_positions: 10_010_000).0) == 1001
   })
 }
 
@@ -293,6 +311,7 @@ fn main() {
   edit_bricks(2, 500_000)
   edit_bricks(250_000, 4)
   import_overlaps()
+  import_at_the_default_limit()
   move_and_sort()
   for axis in Axis.all { merge_across(axis) }
 

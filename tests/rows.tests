@@ -7,10 +7,7 @@ fn cell(content: Str, row_span: Int = 1, column_span: Int = 1) -> SpanningCell<T
 }
 
 // The grid's picture, and then a line for each repair.
-fn built(
-  rows: [List<SpanningCell<Text>>],
-  max_positions: Size = system.default_decode_limit,
-) -> List<Text> {
+fn built(rows: [List<SpanningCell<Text>>], max_positions: Size = system.no_limit) -> List<Text> {
   (grid, repairs) = Grid<Text>.from_rows(rows, ".", max_positions)
   [picture_of(grid)] + repairs.map(repair => "{repair}")
 }
@@ -79,7 +76,7 @@ test "a cell after a narrowed one still skips those from above" {
 
 test "columns that were only asked for don't widen the grid, however many they are" {
   span = Int.max_value()
-  limit = each(4, system.default_decode_limit)
+  limit = each(4, system.no_limit)
   expect built([[cell("a"), cell("b", 2)], [cell("e", 1, span)]], limit) == [
     "a b / e ^",
     "row 1, cell 0: changed its column span from {span} to 1, to avoid a cell from above",
@@ -104,7 +101,7 @@ test "a cell after a narrowed one with a huge span is refused" {
     [cell("e", 1, Int.max_value()), cell("f")],
   ]
 
-  limit = each(1_000_000, system.default_decode_limit)
+  limit = each(1_000_000, system.no_limit)
   expect built(rows, limit) fails TooLarge { .. }
 
   // It's refused even if the grid has a column to spare.
