@@ -22,6 +22,16 @@ test "a tall cell gives its key to each of its rows" {
   expect asked == ["Nuts", "Nuts", "Fruit", "Fruit"]
 }
 
+test "a key is made once for a tall cell" {
+  var grid = grid_of("Nuts Pecan / ^ Almond / Fruit Apple"), asked = List<Text>()
+  expect grid.sort(:rows, 0, 3, key_line: 0, :ascending, text => {
+    asked.push(text)
+    some(copy text)
+  }) == [2, 0, 1]
+
+  expect asked == ["Nuts", "Fruit"]
+}
+
 test "a cell that covers the whole run stays where it is" {
   var grid = prices()
   expect grid.sort(:rows, 4, 2, key_line: 1, :ascending, text => text) == [5, 4]
