@@ -238,12 +238,37 @@ fn nudge(axis: Axis) {
   })
 }
 
+// Sorts by a cell that covers the first `covered` lines. Its key is the greatest, and is made once.
+fn sort_by_long_cell(axis: Axis, covered: Size, letters: Size) {
+  length = 500_000
+  var grid = shuffled(axis, length, "of which {covered} share a key of {letters} letters")
+  tie(edit grid, axis, 0, covered - 1, 0)
+  grid.set(Position(0, 0), "z".repeat(letters))
+  others = length - covered
+  timed("sort", () => {
+    var key_count = 0
+    old_numbers = grid.sort(axis, 0, length, 0, :ascending, text => {
+      // This stops a sort that makes too many keys before it runs out of memory.
+      key_count += 1
+      if key_count > others + 1 or (key_count > 1 and text.size == letters) {
+        fail WrongAnswer { step: "a key for each cell" }
+      }
+
+      some(copy text)
+    })
+
+    old_numbers[others..] == List.filled_by(covered, line => Size(line))
+  })
+}
+
 fn move_and_sort() {
   for axis in Axis.all {
     for length in [2, 1000, 1_000_000] { reorder_plain(axis, length) }
     reorder_pairs(axis)
     for length in [1000, 50_000, 250_000] { reorder_nested(axis, length) }
     nudge(axis)
+    sort_by_long_cell(axis, 500_000, 5000)
+    for covered in [500_000, 250_000] { sort_by_long_cell(axis, covered, 1_000_000) }
   }
 }
 

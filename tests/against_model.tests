@@ -359,7 +359,9 @@ test "a run is sorted, or refused, as it is in the model" (axis: Axis, is_nested
 
       keys = texts.map(text => key_of(text, salt))
       rows = model.sorted_rows(at, at + count, keys, order is :descending)
-      expect outcome == :done(rows) and asked == texts[at..at + count]
+      key_rect = Rect { top: at, left: key_line, bottom: at + count, right: key_line + 1 }
+      key_tiles = model.tiles.filter(tile => count > 0 and tile.rect.overlaps(key_rect))
+      expect outcome == :done(rows) and asked == key_tiles.map(tile => tile.text)
       model.reorder_rows(numbers(0, at) + rows + numbers(at + count, model.height))
     }
 
