@@ -29,5 +29,5 @@
 - Repairs are listed row by row, with a row's resized cells before its gaps, each from left to right. A cell's row span comes before its column span. A run of blank cells in one row is one repair.
 - A run of no lines may start one past the last line. Every place is a drop place for it. Sorting it makes no key and returns no lines, but its key line still has to be in the grid.
 - A grid with no columns has no cells to tear, so its rows move freely. They can't be sorted, since it has no column to sort by. The same goes the other way round.
-- A sort makes a key for every line of the run, even where it turns out that nothing can move. A cell that covers several of those lines is asked once for each.
+- A sort makes its keys even where it turns out that nothing can move.
 - A key that is or contains a NaN has no place in any order, so it counts as absent.

@@ -516,6 +516,41 @@ pub fn Layout.tie_at(self, axis: Axis, lines: Span, edge: Size) -> Span {
   tie
 }
 
+// Divides a run into the lines of each cell that covers it where line `across` crosses it, in
+// order.
+pub fn Layout.spans_along(self, axis: Axis, run: Span, across: Size) -> List<Span> {
+  require run.end <= @line_count(axis) and across < @line_count(axis.other())
+  claim result.all(span => run.contains(span))
+  claim every line in run.start..run.end {
+    any span in result {
+      @area_along(axis, span.start, across) == @area_along(axis, line, across)
+    }
+  }
+
+  var spans = List<Span>(), next = run.start
+  for line in run.start..run.end {
+    invariant line <= next <= run.end
+    invariant every done in run.start..next {
+      any span in spans {
+        @area_along(axis, span.start, across) == @area_along(axis, done, across)
+      }
+    }
+
+    if line < next { continue }
+    next = min(@area_along(axis, line, across).lines(axis).end, run.end)
+    spans.push(Span(line, next))
+  }
+
+  spans
+}
+
+// The area of the cell that covers a line where line `across` crosses it.
+pub fn Layout.area_along(self, axis: Axis, line: Size, across: Size) -> Area {
+  require line < @line_count(axis) and across < @line_count(axis.other())
+
+  @area_at(Position(across, across).with_line(axis, line))
+}
+
 // The tie at each edge of a run, including both ends, with lines counted from the run's start.
 pub fn Layout.ties_in(self, axis: Axis, run: Span) -> List<Span> {
   require run.end <= @line_count(axis)

@@ -7,9 +7,9 @@ pub type SortOrder = ascending | descending
 // Sorts `count` rows, starting at row `at`, by their keys in column `key_line`, or columns by their
 // keys in a row. Returns their old numbers, in their new order.
 //
-// `key` is called once for each line, in order, with the content of the cell that covers it in
-// `key_line`. If it fails, the grid is left as it was. Lines with no key go last, and lines with
-// equal keys keep their order.
+// `key` is called once for each cell that covers `key_line` within the run, in order, and all of
+// that cell's lines get its key. If it fails, the grid is left as it was. Lines with no key go
+// last, and lines with equal keys keep their order.
 //
 // A cell that covers only some of the lines ties them into a group. Each group is sorted within
 // itself in the same way, and then moves as one, by the key of its first line.
@@ -47,8 +47,10 @@ pub fn Grid.sort<T: Owned + Copy, K: Ordered + Copy, E>(
 
   // Otherwise only `key` can refuse it.
   claim if is_inside and not (fails WouldTear) {
-    succeeds == every i in 0..count {
-      key((old self).content(Position(key_line, key_line).with_line(axis, at + i))) succeeds
+    succeeds == every p: Position {
+      if p.line(axis.other()) == key_line and at <= p.line(axis) < at + count {
+        key((old self).content(p)) succeeds
+      }
     }
   }
 
@@ -69,9 +71,10 @@ pub fn Grid.sort<T: Owned + Copy, K: Ordered + Copy, E>(
   run = Span(at, at + count)
   if @layout.first_torn(axis, run, [run.start, run.end]) is some(area) { fail WouldTear { area } }
 
-  ranks = ranks_of(@contents_along(axis, run, key_line).map(key), order)
+  spans = @layout.spans_along(axis, run, key_line)
+  ranks = ranks_of(@contents_along(axis, spans, key_line).map(key), order)
 
-  new_order = sorted_order(@layout, axis, run, ranks)
+  new_order = sorted_order(@layout, axis, run, line_ranks(run, spans, ranks))
   @reorder(axis, new_order)
   new_order.old_numbers()
 }
@@ -111,21 +114,35 @@ fn sorted_order(layout: Layout, axis: Axis, run: Span, ranks: [Int]) -> Permutat
   order
 }
 
-// For each line of a run, the content of the cell that covers it where line `across` crosses it.
-fn Grid.contents_along(self, axis: Axis, run: Span, across: Size) -> List<read T> {
-  require run.end <= @line_count(axis) and across < @line_count(axis.other())
-  claim result.size == run.size() and every i, content in result {
-    identical(content, @content(Position(across, across).with_line(axis, run.start + i)))
+// For each span, the content of the cell that covers its first line where line `across` crosses it.
+fn Grid.contents_along(self, axis: Axis, spans: [Span], across: Size) -> List<read T> {
+  require across < @line_count(axis.other())
+  require spans.all(span => span.end <= @line_count(axis))
+  claim result.size == spans.size and every i, content in result {
+    identical(content, @content(Position(across, across).with_line(axis, spans[i].start)))
   }
 
   var contents = List<read T>()
-  for line in run.start..run.end {
+  for span in spans {
     // An index that only `sort` reaches can't be proved to be in range, so this uses `cell_at`.
-    cell = @cell_at(Position(across, across).with_line(axis, line)) else never
+    cell = @cell_at(Position(across, across).with_line(axis, span.start)) else never
     contents.push(cell.content)
   }
 
   contents
+}
+
+// Gives each line of a run the rank of the span that it's in.
+fn line_ranks(run: Span, spans: [Span], span_ranks: [Int]) -> List<Int> {
+  proved require span_ranks.size == spans.size and every span in spans { run.contains(span) }
+  claim result.size == run.size()
+
+  var ranks = List.filled(run.size(), 0)
+  for i, span in spans {
+    for line in span.start..span.end { ranks[line - run.start] = span_ranks[i] }
+  }
+
+  ranks
 }
 
 // Gives each key a number, which is lower if it should come first and the same for equal keys.
@@ -134,10 +151,10 @@ fn ranks_of<K: Ordered + Copy>(take keys: List<K?>, order: SortOrder) -> List<In
   claim result.size == old keys.size
 
   var ranks = List.filled(keys.size, Int.max_value()), present = List<(K, Size)>()
-  for line, key in take keys {
+  for index, key in take keys {
     // A NaN isn't equal to itself. It's neither less nor more than any other, so it can't be
     // ranked.
-    if take key is some(value) and value == value { present.push((value, line)) }
+    if take key is some(value) and value == value { present.push((value, index)) }
   }
 
   present.sort_by(entry => entry.0)

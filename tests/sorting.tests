@@ -19,7 +19,7 @@ test "a tall cell gives its key to each of its rows" {
     some(copy text)
   }) == [4, 5, 2, 3]
 
-  expect asked == ["Nuts", "Nuts", "Fruit", "Fruit"]
+  expect asked == ["Nuts", "Fruit"]
 }
 
 test "a key is made once for a tall cell" {
@@ -30,6 +30,17 @@ test "a key is made once for a tall cell" {
   }) == [2, 0, 1]
 
   expect asked == ["Nuts", "Fruit"]
+}
+
+test "a cell that covers the whole key line makes one key, even if it reaches beyond the run" {
+  var grid = grid_of("a 4 / ^ 3 / ^ 2 / ^ 1"), asked = List<Text>()
+  (at, count) = each((0, 4), (1, 2))
+  expect grid.sort(:rows, at, count, key_line: 0, each(SortOrder.all), text => {
+    asked.push(text)
+    some(copy text)
+  }) == List.filled_by(count, i => at + i)
+
+  expect asked == ["a"] and picture_of(grid) == "a 4 / ^ 3 / ^ 2 / ^ 1"
 }
 
 test "a cell that covers the whole run stays where it is" {
