@@ -272,7 +272,6 @@ pub fn Layout.bands(self, area: Area, axis: Axis) -> List<Area> {
   for line in lines.start..lines.end {
     invariant line <= next <= lines.end
     invariant @are_bands(bands, area, axis, next)
-    invariant next == lines.end or @band_at(area, axis, next).lines(axis).start == next
 
     if line < next { continue }
     band = @expand(area.with_lines(axis, Span.at(line)))

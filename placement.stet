@@ -92,9 +92,6 @@ fn place_in_full<T: Owned>(rows: [List<SpanningCell<T>>], max_positions: Size) -
       if are_rows_of(other, rows, endless) { placed == other[..row] }
     }
 
-    invariant every r in 0..row { is_row_of(placed[r], rows, r, placed[..r], endless) }
-
-    proof covered_was_asked(placed, rows)
     areas = place_row(rows, row, max_positions, edit columns, proof_only(placed))
     placed.push(areas)
   }
@@ -215,9 +212,7 @@ fn place_row<T: Owned>(
   for done, cell in rows[row] {
     invariant areas.size == done and end == end_of(areas, done)
     invariant end <= asked_end and asked_end == asked_end_of(rows[row], areas, done)
-    invariant before.size <= columns.size <= max(before.size, end)
     invariant every c in end..columns.size { columns[c] == before[c] }
-    invariant every c, column in columns { column.free_from == 0 or c < column.asked_end }
     invariant every c, column in before {
       if c < end and column.free_from > row { column.asked_end <= asked_end }
     }
@@ -258,10 +253,6 @@ fn place_row<T: Owned>(
     unasked = first_unasked(columns, row, end, asked_end)
     prove every column in from..=unasked {
       if column <= Size.largest() { is_asked(rows, above, row, column) == (column < unasked) }
-    } by {
-      if column <= Size.largest() {
-        prove is_reserved(before, Position(row, Int(column))) == (column < unasked)
-      }
     }
 
     prove every other: List<Area> {
@@ -274,11 +265,8 @@ fn place_row<T: Owned>(
     end = start + free_width(columns, row, start, min(wanted, endless - start))
     proof cells_are_met_at_left_sides(above, row, Span(start, end))
 
-    // Any right answer has this same area next.
+    // It's as wide as it can be, so any right answer has this same area next.
     prove end - start == wanted or end == endless or covers(above, Position(row, end))
-    prove every other: List<Area> {
-      if is_row_of(other, rows, row, above, endless) { other[done].columns.end == end }
-    }
 
     bottom = row + cell.row_span.clamp(1, rows.size - row)
     asked_end = unasked + u64(wanted)

@@ -47,6 +47,8 @@ pub fn list<T: Owned>(rows: [List<SpanningCell<T>>], placed: Placement) -> List<
   for row, areas in placed.areas {
     invariant free_from.size == placed.column_count and tracks(free_from, placed.areas[..row], row)
     invariant every repair in repairs { was_made(repair, rows, placed) and rank(repair).0 < row }
+
+    // Nothing in the rows above was left out.
     invariant tells_all(repairs, rows, placed, row)
 
     spec before = free_from

@@ -118,9 +118,9 @@ proof fn inner_cell_stays_together(
     if cell.has(after[a]) and cell.has(after[c]) {
       spec i = sources[a - run.start]
       spec k = sources[c - run.start]
-      seam_between(ranks, run, ties, min(i, k), max(i, k))
 
-      // There's no seam inside the cell.
+      // Different ranks would have a seam between them, and there's none inside the cell.
+      seam_between(ranks, run, ties, min(i, k), max(i, k))
       prove ranks[i] == ranks[k]
     }
   }

@@ -45,18 +45,12 @@ proof fn band_has_whole_cells(layout: Layout, area: Area, axis: Axis, line: Size
 
   spec first = area.top_left().with_line(axis, line)
   spec band = area.with_lines(axis, layout.area_at(first).lines(axis))
-  is_covered(layout, first)
+
+  // A cell of several lines is the only one in them, so the first cell speaks for all the others.
   prove every p: Position {
     if band.has(p) { layout.area_at(p).lines(axis) == band.lines(axis) }
-  } by {
-    if band.has(p) {
-      is_covered(layout, p)
-      if layout.area_at(first).has(p) { shares_cell(layout, first, p) }
-      if layout.area_at(p).has(first) { shares_cell(layout, p, first) }
-    }
   }
 
-  prove layout.cuts_no_cell(band)
   prove every other in band.lines(axis).start..band.lines(axis).end {
     layout.band_at(area, axis, other) == band
   } by {

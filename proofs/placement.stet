@@ -49,14 +49,6 @@ proof fn layout_is_orderly<T: Owned>(placed: Placement, rows: [List<SpanningCell
   claim is_orderly(placed.areas, rows.size, placed.column_count)
 
   prove every row, areas in placed.areas {
-    every j in 0..areas.size {
-      every i in 0..j { areas[i].columns.end <= areas[j].columns.start }
-    }
-  } by {
-    asked_up_to(areas, rows, row, placed.areas[..row], placed.column_count, j)
-  }
-
-  prove every row, areas in placed.areas {
     every area in areas {
       every above in 0..row {
         every other in placed.areas[above] { not other.overlaps(area) }
@@ -67,13 +59,6 @@ proof fn layout_is_orderly<T: Owned>(placed: Placement, rows: [List<SpanningCell
     prove if other.overlaps(area) {
       other.has(shared) and area.has(shared) and covers(placed.areas[..row], shared)
     }
-  }
-}
-
-proof fn covered_was_asked<T: Owned>(placed: [List<Area>], rows: [List<SpanningCell<T>>]) {
-  require every r in 0..placed.size { is_row_of(placed[r], rows, r, placed[..r], endless) }
-  claim every p: Position {
-    if covers(placed, p) { is_asked(rows, placed, p.row, p.column) }
   }
 }
 
@@ -96,19 +81,6 @@ proof fn narrowing_moves_no_cell<T: Owned>(
   require are_rows_of(full, rows, endless) and is_narrowed(placed.areas, full, placed.column_count)
   require placed.column_count < endless
   claim are_rows_of(placed.areas, rows, placed.column_count)
-
-  prove every row, areas in placed.areas {
-    is_row_of(areas, rows, row, placed.areas[..row], placed.column_count)
-  } by {
-    prove every column: Int {
-      is_asked(rows, placed.areas[..row], row, column) == is_asked(rows, full[..row], row, column)
-    }
-
-    prove every column in 0..placed.column_count {
-      covers(placed.areas[..row], Position(row, column))
-        == covers(full[..row], Position(row, column))
-    }
-  }
 }
 
 proof fn narrowing_leaves_no_spare_column(placed: Placement, full: [List<Area>]) {
@@ -117,17 +89,4 @@ proof fn narrowing_leaves_no_spare_column(placed: Placement, full: [List<Area>])
   require is_width_for(width, full) and is_narrowed(placed.areas, full, width)
 
   claim placed.needs_last_column()
-
-  prove if begins_in(full, width - 1) { begins_in(placed.areas, width - 1) }
-  prove every row in 0..full.size {
-    if reaches(full, row, width) { covers(placed.areas, Position(row, width - 1)) }
-  } by {
-    prove every r, areas in full {
-      every i, area in areas {
-        if area.rows.has(row) and width <= area.columns.end {
-          placed.areas[r][i].has(Position(row, width - 1))
-        }
-      }
-    }
-  }
 }

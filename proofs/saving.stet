@@ -104,7 +104,6 @@ proof fn saved_rows_fit<T: Owned + Copy>(
       )
     } by {
       starts_at_first_free_column(grid.layout, areas, row, i)
-      layout.is_covered(grid.layout, areas[i].top_left())
     }
   }
 }
