@@ -50,6 +50,11 @@ test "a larger paste returns the old area of a cell that it trims, but not of on
   expect trimmed_by(invoice, 1, 0, "x y") == []
 }
 
+test "one paste can both trim a cell and grow the grid" {
+  expect pasted("a b / c ^", 1, 1, "x y") == "a b . / c x y"
+  expect trimmed_by("a b / c ^", 1, 1, "x y") == [area(0, 1, 2, 2)]
+}
+
 test "trimmed cells are in the reading order of their old areas, wherever the paste meets them" {
   expect trimmed_by("a b c / d ^ ^ / e < ^ / ^ ^ ^", 2, 1, "x y")
     == [area(0, 2, 4, 3), area(2, 0, 4, 2)]

@@ -162,6 +162,14 @@ test "a cell ends at the last row" {
     == ["a / ^", "row 0, cell 0: changed its row span from {span} to 2, to end at the last row"]
 }
 
+test "a cell that passes both the last row and the last column has a repair for each" {
+  expect built([[cell("a"), cell("b")], [cell("c", 5, 9)]]) == [
+    "a b / c <",
+    "row 1, cell 0: changed its row span from 5 to 1, to end at the last row",
+    "row 1, cell 0: changed its column span from 9 to 2, to end at the last column",
+  ]
+}
+
 test "a span below 1 becomes 1" {
   span = each(0, -1, Int.min_value())
   expect built([[cell("a", span, span)]]) == [
@@ -211,8 +219,21 @@ test "with no limit given, one huge span is refused" {
   }
 }
 
+test "a cell that's pushed far to the right is refused, with no memory spent on reaching it" {
+  rows: List<List<SpanningCell<Text>>> = [[cell("e", 1, 1_000_000_000_000), cell("f")]]
+  expect Grid<Text>.from_rows(rows, ".", 1_000_000) fails TooLarge { max_positions: 1_000_000 }
+  expect Grid<Text>.from_rows(rows, ".") fails TooLarge { max_positions: 10_000_000 }
+}
+
 test "a cell is listed only in the row where it begins" {
   expect grid_of("a < b / ^ ^ ^").to_rows() == [[cell("a", 2, 2), cell("b", 2)], []]
+}
+
+test "a grid with no rows has no bounds, and loses its columns when it's saved and loaded" {
+  grid = Grid<Text>.new(0, 3, ".")
+  expect grid.bounds() is none
+  (loaded, repairs) = Grid<Text>.from_rows(grid.to_rows(), ".")
+  expect loaded.row_count() == 0 and loaded.column_count() == 0 and repairs.is_empty()
 }
 
 test "a refusal says why" {

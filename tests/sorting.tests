@@ -1,4 +1,4 @@
-import mergegrid { Axis, Grid, OutOfBounds, SortOrder, WouldTear }
+import mergegrid { Axis, Grid, OutOfBounds, Position, SortOrder, WouldTear }
 import ./pictures { area, grid_of, picture_of, prices }
 
 test "each group is sorted within itself, and then moves by its first row" {
@@ -78,6 +78,17 @@ test "a key that fails refuses the sort, even after others were made" {
   expect picture_of(grid) == "2 / 1 / x / y"
 }
 
+test "keys are made, and can refuse the sort, even if the rows are all one group" {
+  picture = "a x 3 / ^ b soon / y ^ 1"
+  var grid = grid_of(picture), asked = List<Text>()
+  expect grid.sort(:rows, 0, 3, key_line: 2, each(SortOrder.all), text => {
+    asked.push(text)
+    number(text)
+  }) fails NotANumber { text: "soon" }
+
+  expect asked == ["3", "soon"] and grid == grid_of(picture)
+}
+
 test "a run and its key line have to be in the grid, before anything else is checked" {
   var grid = prices()
   (at, count, key_line) = each(
@@ -100,6 +111,11 @@ test "a run and its key line have to be in the grid, before anything else is che
     text => number(text),
   ) fails OutOfBounds {}
   expect grid == prices()
+}
+
+test "the rows of a grid with no columns have no column to be sorted by" {
+  var grid = Grid<Text>.new(3, 0, ".")
+  expect grid.sort(:rows, 0, 3, key_line: 0, :ascending, text => text) fails OutOfBounds {}
 }
 
 test "sorting no lines makes no key" {
@@ -135,6 +151,16 @@ test "columns are sorted by a row" {
   expect picture_of(grid) == "Name Q1 < Q2 < / Ann 2 1 4 3"
 }
 
+test "a wide cell makes one key for its columns" {
+  var grid = grid_of("Name Q2 < Q1 < / Ann 4 3 2 1"), asked = List<Text>()
+  expect grid.sort(:columns, 1, 4, key_line: 0, :ascending, text => {
+    asked.push(text)
+    some(copy text)
+  }) == [3, 4, 1, 2]
+
+  expect asked == ["Q2", "Q1"]
+}
+
 test "a key can be a tuple, and can borrow from the content" {
   var grid = grid_of("bb / c / ab")
   expect grid.sort(:rows, 0, 3, 0, :ascending, text => some((text.size, text[..]))) == [1, 2, 0]
@@ -145,4 +171,11 @@ test "a NaN counts as no key, and doesn't disturb the others" {
   (order, expected) =
     each((SortOrder.ascending, [2, 5, 0, 1, 3, 4]), (SortOrder.descending, [0, 5, 2, 1, 3, 4]))
   expect grid.sort(:rows, 0, 6, 0, order, text => text.to_float().map(x => x * x / x)) == expected
+}
+
+test "a key that contains a NaN counts as no key" {
+  var grid = Grid<(Int, F64)>.new(3, 1, (0, 0.0))
+  for row, x in [3.0, 0.0 / 0.0, 1.0] { grid.set(Position(row, 0), (1, x)) }
+  (order, expected) = each((SortOrder.ascending, [2, 0, 1]), (SortOrder.descending, [0, 2, 1]))
+  expect grid.sort(:rows, 0, 3, 0, order, pair => pair) == expected
 }
