@@ -187,6 +187,7 @@ fn place_row<T: Owned>(
   above: ProofOnly<List<List<Area>>>,
 ) -> List<Area> fails TooLarge {
   require row < rows.size
+  proved require rows.size * columns.size <= max_positions
   proved require above.size == row and tracks(columns, rows, above, row)
   proved require every p: Position {
     if covers(above, p) { is_asked(rows, above, p.row, p.column) }
@@ -204,6 +205,9 @@ fn place_row<T: Owned>(
       }
     }
   }
+
+  // However far right a cell is pushed, the list never outgrows the limit.
+  claim rows.size * columns.size <= max_positions
 
   max_columns = max_positions / rows.size
 
