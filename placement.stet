@@ -19,8 +19,8 @@ TooLarge is Shown {
 // `areas` has an area for each cell, in the same shape as the rows that they came in.
 pub data Placement { areas: List<List<Area>>, column_count: Size }
 
-// How far the last cell that began in a column goes.
-data Column {
+// How far the last cell that began in a column goes. A list of these has one for each column.
+data LastCell {
   free_from: Size = 0,  // The first row that it doesn't reach.
   asked_end: u64 = 0,  // The column after all that it asked for, which may be too large for an Int.
 }
@@ -84,15 +84,15 @@ fn place_in_full<T: Owned>(rows: [List<SpanningCell<T>>], max_positions: Size) -
   }
 
   // This ends at the last column where a cell begins, however many more are covered or asked for.
-  var columns = List<Column>(), placed = List<List<Area>>()
+  var last_cells = List<LastCell>(), placed = List<List<Area>>()
   for row in 0..rows.size {
     // The list is all that a row needs to know of those above it.
-    invariant tracks(columns, rows, placed, row)
+    invariant is_record_of(last_cells, rows, placed, row)
     invariant every other: List<List<Area>> {
       if are_rows_of(other, rows, endless) { placed == other[..row] }
     }
 
-    areas = place_row(rows, row, max_positions, edit columns, proof_only(placed))
+    areas = place_row(rows, row, max_positions, edit last_cells, proof_only(placed))
     placed.push(areas)
   }
 
@@ -183,19 +183,19 @@ fn place_row<T: Owned>(
   rows: [List<SpanningCell<T>>],
   row: Size,
   max_positions: Size,
-  edit columns: List<Column>,
+  edit last_cells: List<LastCell>,
   above: ProofOnly<List<List<Area>>>,
 ) -> List<Area> fails TooLarge {
   require row < rows.size
-  proved require rows.size * columns.size <= max_positions
-  proved require above.size == row and tracks(columns, rows, above, row)
+  proved require rows.size * last_cells.size <= max_positions
+  proved require above.size == row and is_record_of(last_cells, rows, above, row)
   proved require every p: Position {
     if covers(above, p) { is_asked(rows, above, p.row, p.column) }
   }
 
-  spec before = old columns
+  spec before = old last_cells
   claim if succeeds { is_row_of(result, rows, row, above, endless) }
-  claim if succeeds { tracks(columns, rows, above + [result], row + 1) }
+  claim if succeeds { is_record_of(last_cells, rows, above + [result], row + 1) }
   claim every other: List<Area> {
     if is_row_of(other, rows, row, above, endless) {
       if succeeds {
@@ -207,7 +207,7 @@ fn place_row<T: Owned>(
   }
 
   // However far right a cell is pushed, the list never outgrows the limit.
-  claim rows.size * columns.size <= max_positions
+  claim rows.size * last_cells.size <= max_positions
 
   max_columns = max_positions / rows.size
 
@@ -216,24 +216,24 @@ fn place_row<T: Owned>(
   for done, cell in rows[row] {
     invariant areas.size == done and end == end_of(areas, done)
     invariant end <= asked_end and asked_end == asked_end_of(rows[row], areas, done)
-    invariant every c in end..columns.size { columns[c] == before[c] }
-    invariant every c, column in before {
-      if c < end and column.free_from > row { column.asked_end <= asked_end }
+    invariant every c in end..last_cells.size { last_cells[c] == before[c] }
+    invariant every c, last in before {
+      if c < end and last.free_from > row { last.asked_end <= asked_end }
     }
 
-    // The list marks the left sides of the cells above, and of this row's so far.
+    // The list records the left sides of the cells above, and of this row's so far.
     invariant every p: Position {
       if p.row >= row {
-        is_reached(columns, p)
-          == (is_reached(before, p) or any area in areas { is_left_side(area, p) })
+        records_left_side(last_cells, p)
+          == (records_left_side(before, p) or any area in areas { is_left_side(area, p) })
       }
     }
 
     // It does the same for what they asked for.
     invariant every p: Position {
       if row <= p.row < rows.size {
-        is_reserved(columns, p)
-          == (is_reserved(before, p) or is_asked_by(rows[row], areas, p.row, p.column))
+        records_asked(last_cells, p)
+          == (records_asked(before, p) or is_asked_by(rows[row], areas, p.row, p.column))
       }
     }
 
@@ -254,7 +254,7 @@ fn place_row<T: Owned>(
     }
 
     spec from = asked_end
-    unasked = first_unasked(columns, row, end, asked_end)
+    unasked = first_unasked(last_cells, row, end, asked_end)
     prove every column in from..=unasked {
       if column <= Size.largest() { is_asked(rows, above, row, column) == (column < unasked) }
     }
@@ -266,7 +266,7 @@ fn place_row<T: Owned>(
     if unasked >= u64(max_columns) { fail TooLarge { max_positions } }
     start = Size(unasked)
     wanted = max(cell.column_span, 1)
-    end = start + free_width(columns, row, start, min(wanted, endless - start))
+    end = start + free_width(last_cells, row, start, min(wanted, endless - start))
     proof cells_are_met_at_left_sides(above, row, Span(start, end))
 
     // It's as wide as it can be, so any right answer has this same area next.
@@ -275,7 +275,7 @@ fn place_row<T: Owned>(
     bottom = row + cell.row_span.clamp(1, rows.size - row)
     asked_end = unasked + u64(wanted)
     placed = Area(Span(row, bottom), Span(start, end))
-    mark(edit columns, placed, asked_end)
+    record(edit last_cells, placed, asked_end)
     areas.push(placed)
   }
 
@@ -283,53 +283,53 @@ fn place_row<T: Owned>(
 }
 
 // Records a new cell in the column where it begins, so that a wide one costs no more.
-fn mark(edit columns: List<Column>, area: Area, asked_end: u64) {
-  spec before = old columns
+fn record(edit last_cells: List<LastCell>, area: Area, asked_end: u64) {
+  spec before = old last_cells
   spec first = area.columns.start
-  proved require first >= columns.size or columns[first].free_from <= area.rows.start
+  proved require first >= last_cells.size or last_cells[first].free_from <= area.rows.start
   proved require area.columns.end <= asked_end
-  claim columns.size == max(before.size, first + 1)
-  claim every c, column in columns {
+  claim last_cells.size == max(before.size, first + 1)
+  claim every c, last in last_cells {
     if c == first {
-      column == Column { free_from: area.rows.end, asked_end }
+      last == LastCell { free_from: area.rows.end, asked_end }
     } else {
-      column == if c < before.size { before[c] } else { Column {} }
+      last == if c < before.size { before[c] } else { LastCell {} }
     }
   }
 
   // That column was free, so no cell that still asks for anything is forgotten.
   claim every p: Position {
     if p.row >= area.rows.start {
-      is_reached(columns, p) == (is_reached(before, p) or is_left_side(area, p))
-        and is_reserved(columns, p)
-          == (is_reserved(before, p)
+      records_left_side(last_cells, p) == (records_left_side(before, p) or is_left_side(area, p))
+        and records_asked(last_cells, p)
+          == (records_asked(before, p)
             or (p.row < area.rows.end and area.columns.start <= p.column < asked_end))
     }
   }
 
-  columns.grow_to(area.columns.start + 1, Column {})
-  columns[area.columns.start] = Column { free_from: area.rows.end, asked_end }
+  last_cells.grow_to(area.columns.start + 1, LastCell {})
+  last_cells[area.columns.start] = LastCell { free_from: area.rows.end, asked_end }
 }
 
 // The first column, at or after `from`, that no cell from above asked for. The search starts back
 // at `next`, where the previous cell really ends, since a cell from above that's between the two
 // may have asked for columns beyond `from`.
-fn first_unasked(columns: [Column], row: Size, next: Size, from: u64) -> u64 {
+fn first_unasked(last_cells: [LastCell], row: Size, next: Size, from: u64) -> u64 {
   claim from <= result
-  claim every c in next..columns.size {
-    if c <= result and columns[c].free_from > row { columns[c].asked_end <= result }
+  claim every c in next..last_cells.size {
+    if c <= result and last_cells[c].free_from > row { last_cells[c].asked_end <= result }
   }
 
   claim every skipped in from..result {
-    any c in next..columns.size {
-      c <= skipped < columns[c].asked_end and columns[c].free_from > row
+    any c in next..last_cells.size {
+      c <= skipped < last_cells[c].asked_end and last_cells[c].free_from > row
     }
   }
 
   var first = from
-  for c in next..columns.size {
+  for c in next..last_cells.size {
     if c > first { break }
-    if columns[c].free_from > row { first = max(first, columns[c].asked_end) }
+    if last_cells[c].free_from > row { first = max(first, last_cells[c].asked_end) }
   }
 
   first
@@ -338,15 +338,18 @@ fn first_unasked(columns: [Column], row: Size, next: Size, from: u64) -> u64 {
 // How many columns a cell can have, given that the one at `start` is free. It stops where a cell
 // from above begins. One that's in the way of a lower row is in the way of this one too, so one row
 // is enough.
-fn free_width(columns: [Column], row: Size, start: Size, wanted: Int) -> Int {
+fn free_width(last_cells: [LastCell], row: Size, start: Size, wanted: Int) -> Int {
   require wanted >= 1
   claim 1 <= result <= wanted
-  claim every c in start + 1..min(start + result, columns.size) { columns[c].free_from <= row }
-  claim result == wanted
-    or (start + result < columns.size and columns[start + result].free_from > row)
+  claim every c in start + 1..min(start + result, last_cells.size) {
+    last_cells[c].free_from <= row
+  }
 
-  for width in 1..min(wanted, columns.size - start) {
-    if columns[start + width].free_from > row { return width }
+  claim result == wanted
+    or (start + result < last_cells.size and last_cells[start + result].free_from > row)
+
+  for width in 1..min(wanted, last_cells.size - start) {
+    if last_cells[start + width].free_from > row { return width }
   }
 
   wanted
@@ -522,40 +525,39 @@ spec fn has_left_side(placed: [List<Area>], p: Position) -> Bool {
   }
 }
 
-// Whether the columns say just which positions are on a cell's left side, and which were asked for,
+// Whether the list says just which positions are on a cell's left side, and which were asked for,
 // from this row down.
-spec fn tracks<T: Owned>(
-  columns: [Column],
+spec fn is_record_of<T: Owned>(
+  last_cells: [LastCell],
   rows: [List<SpanningCell<T>>],
   placed: [List<Area>],
   row: Int,
 ) -> Bool {
-  (every c, column in columns { column.free_from == 0 or c < column.asked_end })
+  (every c, last in last_cells { last.free_from == 0 or c < last.asked_end })
     and (every p: Position {
-      if p.row >= row { is_reached(columns, p) == has_left_side(placed, p) }
+      if p.row >= row { records_left_side(last_cells, p) == has_left_side(placed, p) }
     })
     and every p: Position {
       if row <= p.row < rows.size {
-        is_reserved(columns, p) == is_asked(rows, placed, p.row, p.column)
+        records_asked(last_cells, p) == is_asked(rows, placed, p.row, p.column)
       }
     }
 }
 
-spec fn is_reached(columns: [Column], p: Position) -> Bool {
-  0 <= p.column < columns.size and p.row < columns[p.column].free_from
+// Whether the last cell that began in a position's column goes down to its row.
+spec fn records_left_side(last_cells: [LastCell], p: Position) -> Bool {
+  0 <= p.column < last_cells.size and p.row < last_cells[p.column].free_from
 }
 
 // Whether a cell that reaches a position's row asked for its column.
-spec fn is_reserved(columns: [Column], p: Position) -> Bool {
-  any c, column in columns {
-    p.row < column.free_from and c <= p.column < column.asked_end
-  }
+spec fn records_asked(last_cells: [LastCell], p: Position) -> Bool {
+  any c, last in last_cells { p.row < last.free_from and c <= p.column < last.asked_end }
 }
 
 // Whether each area begins in its own row and fits in the grid, and no two overlap.
 pub spec fn is_orderly(placed: [List<Area>], row_count: Int, column_count: Int) -> Bool {
   every row, areas in placed {
-    is_in_order(areas) and every area in areas {
+    go_left_to_right(areas) and every area in areas {
       area.rows.start == row
         and area.rows.end <= row_count
         and area.columns.end <= column_count
@@ -567,7 +569,7 @@ pub spec fn is_orderly(placed: [List<Area>], row_count: Int, column_count: Int) 
 }
 
 // Whether the areas go from left to right.
-pub spec fn is_in_order(areas: [Area]) -> Bool {
+pub spec fn go_left_to_right(areas: [Area]) -> Bool {
   every j in 0..areas.size {
     every i in 0..j { areas[i].columns.end <= areas[j].columns.start }
   }

@@ -38,14 +38,15 @@ pub fn list<T: Owned>(rows: [List<SpanningCell<T>>], placed: Placement) -> List<
   proved require are_rows_of(placed.areas, rows, placed.column_count)
   claim every repair in result { was_made(repair, rows, placed) }
   claim tells_all(result, rows, placed, rows.size)
-  claim is_in_order(result)
+  claim rise_in_rank(result)
 
   var repairs = List<Repair>()
 
   // For each column, the first row that no cell has reached yet.
   var free_from = List.filled(placed.column_count, Size(0))
   for row, areas in placed.areas {
-    invariant free_from.size == placed.column_count and tracks(free_from, placed.areas[..row], row)
+    invariant free_from.size == placed.column_count
+      and matches_coverage(free_from, placed.areas[..row], row)
     invariant every repair in repairs { was_made(repair, rows, placed) and rank(repair).0 < row }
 
     // Nothing in the rows above was left out.
@@ -55,8 +56,7 @@ pub fn list<T: Owned>(rows: [List<SpanningCell<T>>], placed: Placement) -> List<
     for done, area in areas {
       invariant every p: Position {
         if p.row >= row {
-          is_reached(free_from, p)
-            == (is_reached(before, p) or any i in 0..done { areas[i].has(p) })
+          is_taken(free_from, p) == (is_taken(before, p) or any i in 0..done { areas[i].has(p) })
         }
       }
 
@@ -65,7 +65,7 @@ pub fn list<T: Owned>(rows: [List<SpanningCell<T>>], placed: Placement) -> List<
 
     // No later row can reach this one, so what's still free in it is a gap.
     prove every p: Position {
-      if p.row == row { is_reached(free_from, p) == covers(placed.areas, p) }
+      if p.row == row { is_taken(free_from, p) == covers(placed.areas, p) }
     }
 
     resizes = resizes_in(row, rows[row], areas, placed.column_count)
@@ -92,7 +92,7 @@ fn resizes_in<T: Owned>(
   }
 
   claim tells_resizes(result, row, cells, areas)
-  claim is_in_order(result)
+  claim rise_in_rank(result)
 
   var repairs = List<Repair>()
   for index, area in areas {
@@ -133,7 +133,7 @@ fn gaps_in(row: Size, free_from: [Size]) -> List<Repair> {
     if first <= row { tells_gap(result, Position(row, column)) }
   }
 
-  claim is_in_order(result)
+  claim rise_in_rank(result)
 
   var repairs = List<Repair>(), start = 0
   for column, first in free_from {
@@ -261,7 +261,7 @@ pub spec fn resize_of(repair: Repair) -> Resize? {
 }
 
 // Whether the repairs go by their ranks, so that none is listed twice.
-pub spec fn is_in_order(repairs: [Repair]) -> Bool {
+pub spec fn rise_in_rank(repairs: [Repair]) -> Bool {
   every i in 1..repairs.size { rank(repairs[i - 1]) < rank(repairs[i]) }
 }
 
@@ -282,12 +282,13 @@ spec fn is_free_run(free_from: [Size], row: Int, run: Span) -> Bool {
 }
 
 // Whether `free_from` says just which positions are covered, from this row down.
-spec fn tracks(free_from: [Size], placed: [List<Area>], row: Int) -> Bool {
+spec fn matches_coverage(free_from: [Size], placed: [List<Area>], row: Int) -> Bool {
   every p: Position {
-    if p.row >= row { is_reached(free_from, p) == covers(placed, p) }
+    if p.row >= row { is_taken(free_from, p) == covers(placed, p) }
   }
 }
 
-spec fn is_reached(free_from: [Size], p: Position) -> Bool {
+// Whether `free_from` says that a cell goes down to a position's row, in its column.
+spec fn is_taken(free_from: [Size], p: Position) -> Bool {
   0 <= p.column < free_from.size and p.row < free_from[p.column]
 }

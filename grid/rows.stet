@@ -66,7 +66,7 @@ pub fn Grid.from_rows(
   claim every wanted: Placement {
     if succeeds and wanted.is_layout_of(rows) {
       repairs.tells_all(result.1, rows, wanted, rows.size)
-        and repairs.is_in_order(result.1)
+        and repairs.rise_in_rank(result.1)
         and every repair in result.1 { repairs.was_made(repair, rows, wanted) }
     }
   }
@@ -119,7 +119,7 @@ pub fn Grid.to_rows(self) -> List<List<SpanningCell<T>>> {
 
 fn Grid.put_row(edit self, areas: [Area], cells: [SpanningCell<T>]) {
   require areas.size == cells.size
-  proved require placement.is_in_order(areas) and every area in areas { @is_unmerged(area) }
+  proved require placement.go_left_to_right(areas) and every area in areas { @is_unmerged(area) }
   claim @is_same_size(old self) and identical(@blank, old @blank)
   claim every i, area in areas { @has_cell(area, cells[i].content) }
   claim every p: Position {
