@@ -62,16 +62,6 @@ proof fn layout_is_orderly<T: Owned>(placed: Placement, rows: [List<SpanningCell
   }
 }
 
-// Going right from a free position, the first one that's covered is on a cell's left side.
-proof fn cells_are_met_at_left_sides(placed: [List<Area>], row: Int, columns: Span) {
-  require not covers(placed, Position(row, columns.start))
-  require every column in columns.start + 1..columns.end {
-    not has_left_side(placed, Position(row, column))
-  }
-
-  claim every column in columns.start..columns.end { not covers(placed, Position(row, column)) }
-}
-
 // Narrowing changes nothing that was asked for, nor what's covered in the columns that are left.
 proof fn narrowing_moves_no_cell<T: Owned>(
   placed: Placement,

@@ -1,0 +1,218 @@
+// Places the cells a row at a time, from left to right, as though there were no last column.
+
+part of placement
+
+// How far the last cell that began in a column goes. A list of these has one for each column.
+data LastCell {
+  free_from: Size = 0,  // The first row that it doesn't reach.
+  asked_end: u64 = 0,  // The column after all that it asked for, which may be too large for an Int.
+}
+
+// Places the cells before the last column is known. It fails if one would begin too far right.
+fn place_in_full<T: Owned>(rows: [List<SpanningCell<T>>], max_positions: Size) -> List<List<Area>>
+    fails TooLarge {
+  claim if succeeds { are_rows_of(result, rows, endless) }
+  claim every other: List<List<Area>> {
+    if are_rows_of(other, rows, endless) {
+      if succeeds {
+        result == other
+      } else {
+        any areas in other {
+          any area in areas { rows.size * (area.columns.start + 1) > max_positions }
+        }
+      }
+    }
+  }
+
+  // This ends at the last column where a cell begins, however many more are covered or asked for.
+  var last_cells = List<LastCell>(), placed = List<List<Area>>()
+  for row in 0..rows.size {
+    // The list is all that a row needs to know of those above it.
+    invariant is_record_of(last_cells, rows, placed, row)
+    invariant every other: List<List<Area>> {
+      if are_rows_of(other, rows, endless) { placed == other[..row] }
+    }
+
+    areas = place_row(rows, row, max_positions, edit last_cells, proof_only(placed))
+    placed.push(areas)
+  }
+
+  placed
+}
+
+// Places the cells that begin in one row.
+fn place_row<T: Owned>(
+  rows: [List<SpanningCell<T>>],
+  row: Size,
+  max_positions: Size,
+  edit last_cells: List<LastCell>,
+  above: ProofOnly<List<List<Area>>>,
+) -> List<Area> fails TooLarge {
+  require row < rows.size
+  proved require rows.size * last_cells.size <= max_positions
+  proved require above.size == row and is_record_of(last_cells, rows, above, row)
+  proved require every p: Position {
+    if covers(above, p) { is_asked(rows, above, p.row, p.column) }
+  }
+
+  spec before = old last_cells
+  claim if succeeds { is_row_of(result, rows, row, above, endless) }
+  claim if succeeds { is_record_of(last_cells, rows, above + [result], row + 1) }
+  claim every other: List<Area> {
+    if is_row_of(other, rows, row, above, endless) {
+      if succeeds {
+        result == other
+      } else {
+        any area in other { rows.size * (area.columns.start + 1) > max_positions }
+      }
+    }
+  }
+
+  // However far right a cell is pushed, the list never outgrows the limit.
+  claim rows.size * last_cells.size <= max_positions
+
+  max_columns = max_positions / rows.size
+
+  // Where the previous cell ends, and where it would if it had all that it asked for.
+  var areas = List<Area>(), end = 0, asked_end: u64 = 0
+  for done, cell in rows[row] {
+    invariant areas.size == done and end == end_of(areas, done)
+    invariant end <= asked_end and asked_end == asked_end_of(rows[row], areas, done)
+    invariant every c in end..last_cells.size { last_cells[c] == before[c] }
+    invariant every c, last in before {
+      if c < end and last.free_from > row { last.asked_end <= asked_end }
+    }
+
+    // The list records the left sides of the cells above, and of this row's so far.
+    invariant every p: Position {
+      if p.row >= row {
+        records_left_side(last_cells, p)
+          == (records_left_side(before, p) or any area in areas { is_left_side(area, p) })
+      }
+    }
+
+    // It does the same for what they asked for.
+    invariant every p: Position {
+      if row <= p.row < rows.size {
+        records_asked(last_cells, p)
+          == (records_asked(before, p) or is_asked_by(rows[row], areas, p.row, p.column))
+      }
+    }
+
+    invariant every i in 0..done {
+      is_area_of(
+        areas[i],
+        rows[row][i],
+        rows,
+        row,
+        asked_end_of(rows[row], areas, i),
+        above,
+        endless,
+      )
+    }
+
+    invariant every other: List<Area> {
+      if is_row_of(other, rows, row, above, endless) { areas == other[..done] }
+    }
+
+    spec from = asked_end
+    unasked = first_unasked(last_cells, row, end, asked_end)
+    prove every column in from..=unasked {
+      if column <= Size.largest() { is_asked(rows, above, row, column) == (column < unasked) }
+    }
+
+    prove every other: List<Area> {
+      if is_row_of(other, rows, row, above, endless) { other[done].columns.start == unasked }
+    }
+
+    if unasked >= u64(max_columns) { fail TooLarge { max_positions } }
+    start = Size(unasked)
+    wanted = max(cell.column_span, 1)
+    end = start + free_width(last_cells, row, start, min(wanted, endless - start))
+    proof cells_are_met_at_left_sides(above, row, Span(start, end))
+
+    // It's as wide as it can be, so any right answer has this same area next.
+    prove end - start == wanted or end == endless or covers(above, Position(row, end))
+
+    bottom = row + cell.row_span.clamp(1, rows.size - row)
+    asked_end = unasked + u64(wanted)
+    placed = Area(Span(row, bottom), Span(start, end))
+    record(edit last_cells, placed, asked_end)
+    areas.push(placed)
+  }
+
+  areas
+}
+
+// The first column, at or after `from`, that no cell from above asked for. The search starts back
+// at `next`, where the previous cell really ends, since a cell from above that's between the two
+// may have asked for columns beyond `from`.
+fn first_unasked(last_cells: [LastCell], row: Size, next: Size, from: u64) -> u64 {
+  claim from <= result
+  claim every c in next..last_cells.size {
+    if c <= result and last_cells[c].free_from > row { last_cells[c].asked_end <= result }
+  }
+
+  claim every skipped in from..result {
+    any c in next..last_cells.size {
+      c <= skipped < last_cells[c].asked_end and last_cells[c].free_from > row
+    }
+  }
+
+  var first = from
+  for c in next..last_cells.size {
+    if c > first { break }
+    if last_cells[c].free_from > row { first = max(first, last_cells[c].asked_end) }
+  }
+
+  first
+}
+
+// How many columns a cell can have, given that the one at `start` is free. It stops where a cell
+// from above begins. One that's in the way of a lower row is in the way of this one too, so one row
+// is enough.
+fn free_width(last_cells: [LastCell], row: Size, start: Size, wanted: Int) -> Int {
+  require wanted >= 1
+  claim 1 <= result <= wanted
+  claim every c in start + 1..min(start + result, last_cells.size) {
+    last_cells[c].free_from <= row
+  }
+
+  claim result == wanted
+    or (start + result < last_cells.size and last_cells[start + result].free_from > row)
+
+  for width in 1..min(wanted, last_cells.size - start) {
+    if last_cells[start + width].free_from > row { return width }
+  }
+
+  wanted
+}
+
+// Records a new cell in the column where it begins, so that a wide one costs no more.
+fn record(edit last_cells: List<LastCell>, area: Area, asked_end: u64) {
+  spec before = old last_cells
+  spec first = area.columns.start
+  proved require first >= last_cells.size or last_cells[first].free_from <= area.rows.start
+  proved require area.columns.end <= asked_end
+  claim last_cells.size == max(before.size, first + 1)
+  claim every c, last in last_cells {
+    if c == first {
+      last == LastCell { free_from: area.rows.end, asked_end }
+    } else {
+      last == if c < before.size { before[c] } else { LastCell {} }
+    }
+  }
+
+  // That column was free, so no cell that still asks for anything is forgotten.
+  claim every p: Position {
+    if p.row >= area.rows.start {
+      records_left_side(last_cells, p) == (records_left_side(before, p) or is_left_side(area, p))
+        and records_asked(last_cells, p)
+          == (records_asked(before, p)
+            or (p.row < area.rows.end and area.columns.start <= p.column < asked_end))
+    }
+  }
+
+  last_cells.grow_to(area.columns.start + 1, LastCell {})
+  last_cells[area.columns.start] = LastCell { free_from: area.rows.end, asked_end }
+}
