@@ -17,9 +17,7 @@ fn place_in_full<T: Owned>(rows: [List<SpanningCell<T>>], max_positions: Size) -
       if succeeds {
         result == other
       } else {
-        any areas in other {
-          any area in areas { rows.size * (area.columns.start + 1) > max_positions }
-        }
+        any areas in other { begins_past_limit(areas, rows.size, max_positions) }
       }
     }
   }
@@ -50,21 +48,12 @@ fn place_row<T: Owned>(
 ) -> List<Area> fails TooLarge {
   require row < rows.size
   proved require rows.size * last_cells.size <= max_positions
-  proved require above.size == row and is_record_of(last_cells, rows, above, row)
-  proved require every p: Position {
-    if covers(above, p) { is_asked(rows, above, p.row, p.column) }
-  }
-
-  spec before = old last_cells
+  proved require is_ready_for(row, last_cells, rows, above)
   claim if succeeds { is_row_of(result, rows, row, above, endless) }
   claim if succeeds { is_record_of(last_cells, rows, above + [result], row + 1) }
   claim every other: List<Area> {
     if is_row_of(other, rows, row, above, endless) {
-      if succeeds {
-        result == other
-      } else {
-        any area in other { rows.size * (area.columns.start + 1) > max_positions }
-      }
+      if succeeds { result == other } else { begins_past_limit(other, rows.size, max_positions) }
     }
   }
 
@@ -78,67 +67,18 @@ fn place_row<T: Owned>(
   for done, cell in rows[row] {
     invariant areas.size == done and end == end_of(areas, done)
     invariant end <= asked_end and asked_end == asked_end_of(rows[row], areas, done)
-    invariant every c in end..last_cells.size { last_cells[c] == before[c] }
-    invariant every c, last in before {
-      if c < end and last.free_from > row { last.asked_end <= asked_end }
-    }
+    invariant is_start_of_row(areas, rows, row, above)
+    invariant is_record_so_far(last_cells, old last_cells, rows, row, areas)
 
-    // The list records the left sides of the cells above, and of this row's so far.
-    invariant every p: Position {
-      if p.row >= row {
-        records_left_side(last_cells, p)
-          == (records_left_side(before, p) or any area in areas { is_left_side(area, p) })
-      }
-    }
-
-    // It does the same for what they asked for.
-    invariant every p: Position {
-      if row <= p.row < rows.size {
-        records_asked(last_cells, p)
-          == (records_asked(before, p) or is_asked_by(rows[row], areas, p.row, p.column))
-      }
-    }
-
-    invariant every i in 0..done {
-      is_area_of(
-        areas[i],
-        rows[row][i],
-        rows,
-        row,
-        asked_end_of(rows[row], areas, i),
-        above,
-        endless,
-      )
-    }
-
-    invariant every other: List<Area> {
-      if is_row_of(other, rows, row, above, endless) { areas == other[..done] }
-    }
-
-    spec from = asked_end
     unasked = first_unasked(last_cells, row, end, asked_end)
-    prove every column in from..=unasked {
-      if column <= Size.largest() { is_asked(rows, above, row, column) == (column < unasked) }
-    }
-
-    prove every other: List<Area> {
-      if is_row_of(other, rows, row, above, endless) { other[done].columns.start == unasked }
-    }
-
+    prove is_first_unasked(unasked, asked_end, rows, row, above)
     if unasked >= u64(max_columns) { fail TooLarge { max_positions } }
-    start = Size(unasked)
-    wanted = max(cell.column_span, 1)
-    end = start + free_width(last_cells, row, start, min(wanted, endless - start))
-    proof cells_are_met_at_left_sides(above, row, Span(start, end))
-
-    // It's as wide as it can be, so any right answer has this same area next.
-    prove end - start == wanted or end == endless or covers(above, Position(row, end))
-
-    bottom = row + cell.row_span.clamp(1, rows.size - row)
-    asked_end = unasked + u64(wanted)
-    placed = Area(Span(row, bottom), Span(start, end))
-    record(edit last_cells, placed, asked_end)
-    areas.push(placed)
+    area = largest_area(cell, row, Size(unasked), rows.size, last_cells)
+    proof cells_are_met_at_left_sides(above, row, area.columns)
+    end = area.columns.end
+    asked_end = unasked + u64(max(cell.column_span, 1))
+    record(edit last_cells, area, asked_end)
+    areas.push(area)
   }
 
   areas
@@ -166,6 +106,21 @@ fn first_unasked(last_cells: [LastCell], row: Size, next: Size, from: u64) -> u6
   }
 
   first
+}
+
+// As much as a cell can have of what it asks for, if it begins in this row and column.
+fn largest_area<T: Owned>(
+  cell: SpanningCell<T>,
+  row: Size,
+  column: Size,
+  row_count: Size,
+  last_cells: [LastCell],
+) -> Area {
+  require row < row_count and column < endless
+
+  height = cell.row_span.clamp(1, row_count - row)
+  width = free_width(last_cells, row, column, cell.column_span.clamp(1, endless - column))
+  Area(Span(row, row + height), Span(column, column + width))
 }
 
 // How many columns a cell can have, given that the one at `start` is free. It stops where a cell
