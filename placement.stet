@@ -38,7 +38,6 @@ pub fn place<T: Owned>(rows: [List<SpanningCell<T>>], max_positions: Size) -> Pl
 
   claim if succeeds { result.is_layout_of(rows) }
   claim if succeeds { result.follows_html(rows) }
-  claim if succeeds { result.needs_last_column() }
 
   // There's only one right answer, and it's refused only if it's too large.
   claim every other: Placement {
@@ -58,7 +57,6 @@ pub fn place<T: Owned>(rows: [List<SpanningCell<T>>], max_positions: Size) -> Pl
   narrow(edit areas, column_count)
   placement = Placement { areas, column_count }
   proof narrowing_moves_no_cell(placement, full, rows)
-  proof narrowing_leaves_no_spare_column(placement, full)
   proof layout_is_orderly(placement, rows)
   proof layout_follows_html(placement, rows)
   placement

@@ -36,9 +36,7 @@ fn Resize.describe(self, reason: Str) -> Text {
 // Returns the repairs row by row. In each row the resized cells come first, and then the gaps.
 pub fn list<T: Owned>(rows: [List<SpanningCell<T>>], placed: Placement) -> List<Repair> {
   proved require are_rows_of(placed.areas, rows, placed.column_count)
-  claim every repair in result { was_made(repair, rows, placed) }
-  claim tells_all(result, rows, placed, rows.size)
-  claim rise_in_rank(result)
+  claim are_exact_for(result, rows, placed)
 
   var repairs = List<Repair>()
 
@@ -159,6 +157,17 @@ fn gaps_in(row: Size, free_from: [Size]) -> List<Repair> {
   }
 
   repairs
+}
+
+// Whether every repair that a placement makes is listed, once and in order, and nothing else is.
+pub spec fn are_exact_for<T: Owned>(
+  repairs: [Repair],
+  rows: [List<SpanningCell<T>>],
+  placed: Placement,
+) -> Bool {
+  tells_all(repairs, rows, placed, rows.size)
+    and rise_in_rank(repairs)
+    and every repair in repairs { was_made(repair, rows, placed) }
 }
 
 // Whether a repair tells the truth, both about what was done and about why.

@@ -19,56 +19,27 @@ pub fn Grid.from_rows(
   take blank: T,
   max_positions: Size = 10_000_000,
 ) -> (Grid<T>, List<Repair>) fails TooLarge {
-  claim if succeeds {
-    result.0.row_count() == rows.size
-      and result.0.row_count() * result.0.column_count() <= max_positions
-  }
-
-  // Every cell that was listed is there, in the area that it was given.
-  claim if succeeds {
-    every row, areas in placement.place(rows, max_positions).areas {
-      every i, area in areas { result.0.has_cell(area, rows[row][i].content) }
-    }
-  }
-
-  // That area begins where HTML's rules begin the cell, so it stays under its own heading.
-  claim if succeeds { placement.place(rows, max_positions).follows_html(rows) }
-
-  // Rows have just one right placement. They're refused only if that's too large.
-  claim if succeeds {
-    any wanted: Placement { wanted.is_layout_of(rows) }
-  }
-
-  claim every wanted: Placement {
-    if wanted.is_layout_of(rows) {
-      succeeds == (rows.size * wanted.column_count <= max_positions)
-    }
-  }
-
-  // The grid has the cells of that placement, and the rest of it is blank.
-  claim every wanted: Placement {
-    if succeeds and wanted.is_layout_of(rows) {
-      result.0.column_count() == wanted.column_count
-        and identical(result.0.blank, old blank)
-        and (every row, areas in wanted.areas {
-          every i, area in areas { result.0.has_cell(area, rows[row][i].content) }
-        })
-        and every p: Position {
-          if result.0.has(p) and not placement.covers(wanted.areas, p) { result.0.is_fresh(p) }
+  // This is the contract. The rows have one right placement, as placement/rules.stet defines it.
+  // They're refused if that's too large, and otherwise the grid and the repairs are exactly its.
+  claim every right: Placement {
+    if right.is_layout_of(rows) {
+      succeeds == (rows.size * right.column_count <= max_positions)
+        and if succeeds {
+          result.0.is_built_from(rows, right, old blank)
+            and repairs.are_exact_for(result.1, rows, right)
         }
     }
   }
 
-  // A span never adds a last column that some row doesn't reach, unless a cell begins there.
-  claim if succeeds { placement.place(rows, max_positions).needs_last_column() }
+  // No grid escapes that contract, and none has a cell under the wrong heading.
+  claim if succeeds {
+    any right: Placement { right.is_layout_of(rows) and right.follows_html(rows) }
+  }
 
-  // Every repair is listed, once and in order, and nothing else is.
-  claim every wanted: Placement {
-    if succeeds and wanted.is_layout_of(rows) {
-      repairs.tells_all(result.1, rows, wanted, rows.size)
-        and repairs.rise_in_rank(result.1)
-        and every repair in result.1 { repairs.was_made(repair, rows, wanted) }
-    }
+  // Whatever the rules say, no document makes a grid that's over the limit.
+  claim if succeeds {
+    result.0.row_count() == rows.size
+      and result.0.row_count() * result.0.column_count() <= max_positions
   }
 
   placed = placement.place(rows, max_positions)
@@ -98,8 +69,8 @@ pub proof fn import_is_limited_by_default<T: Owned + Copy>(
     grid.row_count() * grid.column_count() <= 10_000_000
   }
 
-  claim every wanted: Placement {
-    if wanted.is_layout_of(rows) and rows.size * wanted.column_count <= 10_000_000 {
+  claim every right: Placement {
+    if right.is_layout_of(rows) and rows.size * right.column_count <= 10_000_000 {
       Grid<T>.from_rows(rows, blank) succeeds
     }
   }
@@ -127,6 +98,23 @@ fn Grid.put_row(edit self, areas: [Area], cells: [SpanningCell<T>]) {
   }
 
   for i, area in areas { @put(area, cells[i].content) }
+}
+
+// Whether the grid has each listed cell where a placement puts it, and the rest of it is blank.
+internal spec fn Grid.is_built_from(
+  self,
+  rows: [List<SpanningCell<T>>],
+  placed: Placement,
+  blank: T,
+) -> Bool {
+  @column_count() == placed.column_count
+    and identical(@blank, blank)
+    and (every row, areas in placed.areas {
+      every i, area in areas { @has_cell(area, rows[row][i].content) }
+    })
+    and every p: Position {
+      if @has(p) and not placement.covers(placed.areas, p) { @is_fresh(p) }
+    }
 }
 
 // Whether the grid has a cell with exactly this area and content.

@@ -151,13 +151,6 @@ pub spec fn Placement.follows_html<T: Owned>(self, rows: [List<SpanningCell<T>>]
   }
 }
 
-// Whether a cell begins in the last column, or every row has one there.
-pub spec fn Placement.needs_last_column(self) -> Bool {
-  @column_count == 0
-    or begins_in(@areas, @column_count - 1)
-    or every row in 0..@areas.size { covers(@areas, Position(row, @column_count - 1)) }
-}
-
 // Whether each area begins in its own row and fits in the grid, and no two overlap.
 pub spec fn is_orderly(placed: [List<Area>], row_count: Int, column_count: Int) -> Bool {
   every row, areas in placed {

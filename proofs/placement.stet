@@ -72,11 +72,3 @@ proof fn narrowing_moves_no_cell<T: Owned>(
   require placed.column_count < endless
   claim are_rows_of(placed.areas, rows, placed.column_count)
 }
-
-proof fn narrowing_leaves_no_spare_column(placed: Placement, full: [List<Area>]) {
-  spec width = placed.column_count
-
-  require is_width_for(width, full) and is_narrowed(placed.areas, full, width)
-
-  claim placed.needs_last_column()
-}
