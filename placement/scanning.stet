@@ -71,10 +71,20 @@ fn place_row<T: Owned>(
     invariant is_record_so_far(last_cells, old last_cells, rows, row, areas)
 
     unasked = first_unasked(last_cells, row, end, asked_end)
+
+    // Any right answer begins the cell there too.
     prove is_first_unasked(unasked, asked_end, rows, row, above)
+    prove every other: List<Area> {
+      if is_row_of(other, rows, row, above, endless) { other[done].columns.start == unasked }
+    }
+
     if unasked >= u64(max_columns) { fail TooLarge { max_positions } }
     area = largest_area(cell, row, Size(unasked), rows.size, last_cells)
+
+    // The list has only left sides, but that's enough to keep the area off every cell above.
     proof cells_are_met_at_left_sides(above, row, area.columns)
+    prove is_area_of(area, cell, rows, row, asked_end, above, endless)
+
     end = area.columns.end
     asked_end = unasked + u64(max(cell.column_span, 1))
     record(edit last_cells, area, asked_end)
