@@ -15,6 +15,12 @@ pub data Position { row: Int, column: Int }
 
 pub fn Position.new(row: Int, column: Int) -> Position { Position { row, column } }
 
+// Where a row or a column meets line `across` of the other axis. This lets code be written once for
+// both axes.
+pub fn Position.along(axis: Axis, line: Int, across: Int) -> Position {
+  if axis is :rows { Position(line, across) } else { Position(across, line) }
+}
+
 // Whether this comes first in reading order, which goes along each row from the top one down.
 pub fn Position.is_before(self, other: Position) -> Bool {
   @row < other.row or (@row == other.row and @column < other.column)

@@ -472,7 +472,7 @@ pub fn Layout.first_torn(self, axis: Axis, lines: Span, edges: [Size]) -> Area? 
         }
       }
 
-      area = @area_at(Position(across, across).with_line(axis, edge))
+      area = @area_at(Position.along(axis, edge, across))
       if not area.lines(axis).crosses(edge) or area.lines(axis).contains(lines) { continue }
       if first is some(found) and found.top_left().is_before(area.top_left()) { continue }
       first = area
@@ -506,7 +506,7 @@ pub fn Layout.tie_at(self, axis: Axis, lines: Span, edge: Size) -> Span {
       }
     }
 
-    span = @area_at(Position(across, across).with_line(axis, edge)).lines(axis)
+    span = @area_at(Position.along(axis, edge, across)).lines(axis)
     if span.crosses(edge) {
       tie = Span(max(tie.start, span.start), min(tie.end, span.end))
     }
@@ -522,7 +522,8 @@ pub fn Layout.spans_along(self, axis: Axis, run: Span, across: Size) -> List<Spa
   claim result.all(span => run.contains(span))
   claim every line in run.start..run.end {
     any span in result {
-      @area_along(axis, span.start, across) == @area_along(axis, line, across)
+      @area_at(Position.along(axis, span.start, across))
+        == @area_at(Position.along(axis, line, across))
     }
   }
 
@@ -531,23 +532,17 @@ pub fn Layout.spans_along(self, axis: Axis, run: Span, across: Size) -> List<Spa
     invariant line <= next <= run.end
     invariant every done in run.start..next {
       any span in spans {
-        @area_along(axis, span.start, across) == @area_along(axis, done, across)
+        @area_at(Position.along(axis, span.start, across))
+          == @area_at(Position.along(axis, done, across))
       }
     }
 
     if line < next { continue }
-    next = min(@area_along(axis, line, across).lines(axis).end, run.end)
+    next = min(@area_at(Position.along(axis, line, across)).lines(axis).end, run.end)
     spans.push(Span(line, next))
   }
 
   spans
-}
-
-// The area of the cell that covers a line where line `across` crosses it.
-pub fn Layout.area_along(self, axis: Axis, line: Size, across: Size) -> Area {
-  require line < @line_count(axis) and across < @line_count(axis.other())
-
-  @area_at(Position(across, across).with_line(axis, line))
 }
 
 // The tie at each edge of a run, including both ends, with lines counted from the run's start.

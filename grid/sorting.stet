@@ -119,13 +119,13 @@ fn Grid.contents_along(self, axis: Axis, spans: [Span], across: Size) -> List<re
   require across < @line_count(axis.other())
   require spans.all(span => span.end <= @line_count(axis))
   claim result.size == spans.size and every i, content in result {
-    identical(content, @content(Position(across, across).with_line(axis, spans[i].start)))
+    identical(content, @content(Position.along(axis, spans[i].start, across)))
   }
 
   var contents = List<read T>()
   for span in spans {
     // An index that only `sort` reaches can't be proved to be in range, so this uses `cell_at`.
-    cell = @cell_at(Position(across, across).with_line(axis, span.start)) else never
+    cell = @cell_at(Position.along(axis, span.start, across)) else never
     contents.push(cell.content)
   }
 

@@ -70,6 +70,11 @@ pub proof fn a_line_is_a_row_or_a_column(area: Area, line: Size, p: Position) {
     == (p.column == line and area.rows.has(p.row))
 }
 
+pub proof fn along_is_on_both_lines(axis: Axis, line: Int, across: Int) {
+  spec p = Position.along(axis, line, across)
+  claim p.line(axis) == line and p.line(axis.other()) == across
+}
+
 pub proof fn a_cut_leaves_lines_out_of_both(span: Span, run: Span) {
   claim is_cut(span, run)
     == ((any line: Int { span.has(line) and run.has(line) })

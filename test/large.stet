@@ -145,31 +145,27 @@ fn import_at_the_default_limit() {
   })
 }
 
-fn position(axis: Axis, line: Int, across: Int) -> Position {
-  Position(across, across).with_line(axis, line)
-}
-
 // A table of `length` lines. Each has a different key, in no order, in its first position.
 fn shuffled(axis: Axis, length: Size, shape: Str) -> Grid<Text> {
   Console.print("{length} {axis.name}, {shape}")
-  size = position(axis, length, 1_000_000 / length)
+  size = Position.along(axis, length, 1_000_000 / length)
   var grid = Grid<Text>.new(size.row, size.column, ""), rng = random.new(1)
   var keys = List.filled_by(length, i => i)
   rng.shuffle(edit keys)
   for line, key in keys {
-    grid.set(position(axis, line, 0), "item number {key.zero_pad(7)}")
+    grid.set(Position.along(axis, line, 0), "item number {key.zero_pad(7)}")
   }
 
   grid
 }
 
 fn tie(edit grid: Grid<Text>, axis: Axis, first: Int, last: Int, across: Int) {
-  from = Area.at(position(axis, first, across))
-  grid.merge(from.hull(Area.at(position(axis, last, across))), _ => "tied")
+  from = Area.at(Position.along(axis, first, across))
+  grid.merge(from.hull(Area.at(Position.along(axis, last, across))), _ => "tied")
 }
 
 fn key_at(grid: Grid<Text>, axis: Axis, line: Int) -> Text {
-  grid.cell_at(position(axis, line, 0))?.content else panic("a line is missing")
+  grid.cell_at(Position.along(axis, line, 0))?.content else panic("a line is missing")
 }
 
 // Sorts every line. However they are grouped, the one with the smallest key ends up first.
@@ -224,7 +220,7 @@ fn nudge(axis: Axis) {
 
   timed("swap the first two 100,000 times", () => {
     for _ in 0..100_000 { grid.move(axis, 1, 1, 0) }
-    grid.cell_at(position(axis, length - 1, 1))?.content == "tied"
+    grid.cell_at(Position.along(axis, length - 1, 1))?.content == "tied"
   })
 
   tie(edit grid, axis, 1, length - 1, 0)
@@ -308,14 +304,14 @@ fn merge_across(axis: Axis) {
   length = 500_000
   var grid = shuffled(axis, length, "tied in a chain")
   for line in 0..length - 1 { tie(edit grid, axis, line, line + 1, line % 2) }
-  refuse_across(edit grid, axis, position(axis, 0, 0))
+  refuse_across(edit grid, axis, Position.along(axis, 0, 0))
 
   grid = shuffled(axis, length, "tied only at the end")
   tie(edit grid, axis, length - 2, length - 1, 1)
-  refuse_across(edit grid, axis, position(axis, length - 2, 1))
+  refuse_across(edit grid, axis, Position.along(axis, length - 2, 1))
 
   grid = shuffled(axis, length, "of which half are one cell")
-  grid.merge(grid.select(Position(0, 0), position(axis, length / 2 - 1, 1)), _ => "half")
+  grid.merge(grid.select(Position(0, 0), Position.along(axis, length / 2 - 1, 1)), _ => "half")
   merge_all_across(edit grid, axis, length / 2 + 1)
 
   // This would take many minutes if a small selection cost time for the rest of the table.
@@ -323,7 +319,7 @@ fn merge_across(axis: Axis) {
   timed("merge across, two lines at a time", () => {
     var cell_count = 0
     for line in 0..length by 2 {
-      pair = grid.select(position(axis, line, 0), position(axis, line + 1, 1))
+      pair = grid.select(Position.along(axis, line, 0), Position.along(axis, line + 1, 1))
       cell_count += grid.merge_across(pair, axis, texts => texts.join("")).size
     }
 

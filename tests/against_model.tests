@@ -212,7 +212,7 @@ test "a selection is merged across, or refused, as it is in the model" (axis: Ax
 fn merged_along(axis: Axis, max_lines: Int, edit rng: random.Rng) -> (Grid<Text>, Model) {
   length = rng.below(max_lines + 1)
   width = rng.below(6)
-  size = Position(width, width).with_line(axis, length)
+  size = Position.along(axis, length, width)
   var (grid, model) = numbered(size.row, size.column, "g")
   for _ in 0..rng.below(2 * max_lines) {
     from = any_position(edit rng, model)
@@ -306,14 +306,14 @@ fn key_of(text: Str, salt: Int) -> Int? {
 // line across it divide those of the one before. Its model is turned, as for `merged_along`.
 fn nested_along(axis: Axis, edit rng: random.Rng) -> (Grid<Text>, Model) {
   length = 16
-  size = Position(6, 6).with_line(axis, length)
+  size = Position.along(axis, length, 6)
   var (grid, model) = numbered(size.row, size.column, "g")
   var edges: List<Int> = [0, length]
   for across in 0..5 {
     for _ in 0..=across { edges.push_unique(rng.below(length)) }
     edges.sort()
     for i in 1..edges.size {
-      from = Position(across, across).with_line(axis, edges[i - 1])
+      from = Position.along(axis, edges[i - 1], across)
       to = from.with_line(axis, edges[i] - 1)
       grid.merge(grid.select(from, to), texts => texts.join("+"))
       _ = model.merge(single(from.row, from.column), single(to.row, to.column))
