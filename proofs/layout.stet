@@ -116,8 +116,13 @@ proof fn rows_are_partitions(layout: Layout) {
   }
 }
 
+// A layout's claims, for the areas that inserting columns gives.
 proof fn insertion_tiles(layout: Layout, at: Size, count: Size) {
-  require at <= layout.column_count() and layout.column_count() + count <= 1 << 48
+  require at <= layout.column_count()
+
+  // The wider layout's columns are a list, so there are no more than a list can hold. That keeps
+  // each shifted span within a Size.
+  require layout.column_count() + count <= Size.max_items()
 
   spec height = layout.row_count()
   spec width = layout.column_count() + count
