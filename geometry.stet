@@ -130,8 +130,9 @@ pub fn Area.overlaps(self, other: Area) -> Bool {
   @rows.overlaps(other.rows) and @columns.overlaps(other.columns)
 }
 
-// Whether a cell inside a selection covers several of its lines, and only part of each.
-pub fn Area.ties_lines_of(self, selection: Area, axis: Axis) -> Bool {
+// Whether a cell inside a selection stops a merge across. It does if it covers several of the
+// selection's lines, and only part of each.
+pub fn Area.blocks_merge_across(self, selection: Area, axis: Axis) -> Bool {
   @lines(axis).size() > 1 and @lines(axis.other()).size() < selection.lines(axis.other()).size()
 }
 
@@ -188,7 +189,8 @@ pub spec fn skip_lines(p: Position, axis: Axis, at: Int, count: Int) -> Position
   if p.line(axis) < at { p } else { p.with_line(axis, p.line(axis) + count) }
 }
 
-// Whether a span is partly inside a run and partly outside it, and doesn't cover all of it.
-pub spec fn is_cut(span: Span, run: Span) -> Bool {
+// Whether a span is partly inside a run that's to be moved or sorted and partly outside it, and
+// doesn't cover all of it.
+pub spec fn straddles_run(span: Span, run: Span) -> Bool {
   span.overlaps(run) and not run.contains(span) and not span.contains(run)
 }

@@ -5,7 +5,7 @@ must only panic explicitly
 
 part proofs/layout
 
-import ./geometry { Area, Axis, Position, Span, is_cut, skip_lines }
+import ./geometry { Area, Axis, Position, Span, straddles_run, skip_lines }
 import ./matrix { fill, fill_by }
 import ./permutation { Permutation }
 
@@ -129,9 +129,9 @@ pub fn Layout.areas_by_row(self) -> List<List<Area>> {
 // Returns the smallest area that contains the selection and cuts through no cell.
 pub fn Layout.expand(self, selection: Area) -> Area {
   require @contains(selection)
-  claim @contains(result) and result.contains(selection) and @cuts_no_cell(result)
+  claim @contains(result) and result.contains(selection) and @is_expanded(result)
   claim every other: Area {
-    if other.contains(selection) and @cuts_no_cell(other) { other.contains(result) }
+    if other.contains(selection) and @is_expanded(other) { other.contains(result) }
   }
 
   claim terminates
@@ -146,7 +146,7 @@ pub fn Layout.expand(self, selection: Area) -> Area {
 
     // This is why the result is the smallest: nothing is taken in that another answer could omit.
     invariant every other: Area {
-      if other.contains(selection) and @cuts_no_cell(other) { other.contains(wanted) }
+      if other.contains(selection) and @is_expanded(other) { other.contains(wanted) }
     }
 
     // The bound is the type's, so that `stet add` can see that this ends without using a claim.
@@ -181,7 +181,7 @@ fn Layout.hull_of_cells(self, area: Area) -> Area {
   }
 
   claim every other: Area {
-    if other.contains(area) and @cuts_no_cell(other) { other.contains(result) }
+    if other.contains(area) and @is_expanded(other) { other.contains(result) }
   }
 
   Area { rows, columns } = area
@@ -199,43 +199,44 @@ fn Layout.hull_of_cells(self, area: Area) -> Area {
   hull
 }
 
-// The cells that are partly inside an area and partly outside it, in reading order.
-pub fn Layout.cells_cut_by(self, area: Area) -> List<Area> {
+// The cells that a paste over an area would trim, in reading order. Those are partly inside it and
+// partly outside.
+pub fn Layout.cells_trimmed_by_paste(self, area: Area) -> List<Area> {
   require @contains(area)
-  claim @are_cells_cut_by(result, area)
+  claim @are_trimmed_by_paste(result, area)
 
   Area { rows, columns } = @expand(area)
-  var cut = List<Area>()
+  var trimmed = List<Area>()
   for row in rows.start..rows.end {
     for column in columns.start..columns.end {
-      invariant every cell in cut { cell.top_left().is_before(Position(row, column)) }
+      invariant every cell in trimmed { cell.top_left().is_before(Position(row, column)) }
       invariant every p: Position {
         if area.has(p)
             and not area.contains(@area_at(p))
             and @area_at(p).top_left().is_before(Position(row, column)) {
-          cut.has(@area_at(p))
+          trimmed.has(@area_at(p))
         }
       }
 
       if not @is_anchor(Position(row, column)) { continue }
       cell = @area_at(Position(row, column))
-      if cell.overlaps(area) and not area.contains(cell) { cut.push(cell) }
+      if cell.overlaps(area) and not area.contains(cell) { trimmed.push(cell) }
     }
   }
 
-  cut
+  trimmed
 }
 
-// The first cell of an area, in reading order, that ties some of its lines together.
-pub fn Layout.first_tying(self, area: Area, axis: Axis) -> Area? {
+// The first cell of an area, in reading order, that a merge across would have to tear apart.
+pub fn Layout.first_to_block_merge_across(self, area: Area, axis: Axis) -> Area? {
   require @contains(area)
-  proved require @cuts_no_cell(area)
+  proved require @is_expanded(area)
   claim if result is some(cell) {
-    @has_area(cell) and area.contains(cell) and cell.ties_lines_of(area, axis)
+    @has_area(cell) and area.contains(cell) and cell.blocks_merge_across(area, axis)
   }
 
   claim every p: Position {
-    if area.has(p) and @area_at(p).ties_lines_of(area, axis) {
+    if area.has(p) and @area_at(p).blocks_merge_across(area, axis) {
       result is some(cell) and not @area_at(p).top_left().is_before(cell.top_left())
     }
   }
@@ -244,24 +245,24 @@ pub fn Layout.first_tying(self, area: Area, axis: Axis) -> Area? {
     for column in area.columns.start..area.columns.end {
       invariant every p: Position {
         if area.has(p) and @area_at(p).top_left().is_before(Position(row, column)) {
-          not @area_at(p).ties_lines_of(area, axis)
+          not @area_at(p).blocks_merge_across(area, axis)
         }
       }
 
       cell = @area_at(Position(row, column))
-      if cell.ties_lines_of(area, axis) { return cell }
+      if cell.blocks_merge_across(area, axis) { return cell }
     }
   }
 
   none
 }
 
-// Divides an area in which no cell ties lines together into bands, and returns them in order. A
+// Divides an area into the bands that a merge across makes cells of, and returns them in order. A
 // band is one of its rows or columns, or one cell that covers all of several.
 pub fn Layout.bands(self, area: Area, axis: Axis) -> List<Area> {
   require @contains(area)
-  proved require @cuts_no_cell(area) and every p: Position {
-    if area.has(p) { not @area_at(p).ties_lines_of(area, axis) }
+  proved require @is_expanded(area) and every p: Position {
+    if area.has(p) { not @area_at(p).blocks_merge_across(area, axis) }
   }
 
   claim @are_bands(result, area, axis, area.lines(axis).end)
@@ -286,7 +287,7 @@ pub fn Layout.bands(self, area: Area, axis: Axis) -> List<Area> {
 // Makes an area one cell.
 pub fn Layout.join(edit self, area: Area) {
   require @contains(area)
-  proved require @cuts_no_cell(area)
+  proved require @is_expanded(area)
   claim @is_same_size(old self)
   claim every p: Position {
     if @has(p) {
@@ -301,7 +302,7 @@ pub fn Layout.join(edit self, area: Area) {
 // Makes each position of an area a cell by itself.
 pub fn Layout.separate(edit self, area: Area) {
   require @contains(area)
-  proved require @cuts_no_cell(area)
+  proved require @is_expanded(area)
   claim @is_same_size(old self)
   claim every p: Position {
     if @has(p) {
@@ -447,12 +448,14 @@ fn delete_spans(edit line: List<Span>, deleted: Span) {
   for edit span in line[first..] { span = span.after_delete(deleted) }
 }
 
-// The first cell, in reading order, that crosses one of some edges and doesn't cover all of
-// `lines`.
-pub fn Layout.first_torn(self, axis: Axis, lines: Span, edges: [Size]) -> Area? {
-  claim if result is some(area) { @has_area(area) and is_torn(area.lines(axis), lines, edges) }
+// The first cell, in reading order, that stops a move or a sort from parting `lines` at some edges.
+pub fn Layout.first_to_block_reordering(self, axis: Axis, lines: Span, edges: [Size]) -> Area? {
+  claim if result is some(area) {
+    @has_area(area) and blocks_reordering(area.lines(axis), lines, edges)
+  }
+
   claim every p: Position {
-    if @has(p) and is_torn(@area_at(p).lines(axis), lines, edges) {
+    if @has(p) and blocks_reordering(@area_at(p).lines(axis), lines, edges) {
       result is some(area) and not @area_at(p).top_left().is_before(area.top_left())
     }
   }
@@ -466,7 +469,7 @@ pub fn Layout.first_torn(self, axis: Axis, lines: Span, edges: [Size]) -> Area? 
           spec span = @area_at(p).lines(axis)
           spec is_seen =
             span.crosses(edge) and not span.contains(lines) and p.line(axis.other()) < across
-          if is_seen or is_torn(span, lines, edges[..done]) {
+          if is_seen or blocks_reordering(span, lines, edges[..done]) {
             first is some(area) and not @area_at(p).top_left().is_before(area.top_left())
           }
         }
@@ -482,8 +485,8 @@ pub fn Layout.first_torn(self, axis: Axis, lines: Span, edges: [Size]) -> Area? 
   first
 }
 
-// The part of `lines` that's covered by every cell that crosses an edge. Lines on the two sides of
-// the edge can only be parted by a change that stays within this.
+// An edge's tie, which is the part of `lines` that's covered by every cell that crosses the edge.
+// Lines on its two sides can only be parted by a move or a sort that stays within this.
 pub fn Layout.tie_at(self, axis: Axis, lines: Span, edge: Size) -> Span {
   require lines.start <= edge <= lines.end <= @line_count(axis)
   claim lines.contains(result)
@@ -639,7 +642,7 @@ fn reorder_spans(edit line: List<Span>, order: Permutation) {
 // Returns the layout of just one area.
 pub fn Layout.crop(self, area: Area) -> Layout {
   require @contains(area)
-  proved require @cuts_no_cell(area)
+  proved require @is_expanded(area)
   claim result.row_count() == area.rows.size() and result.column_count() == area.columns.size()
   claim every p: Position {
     if result.has(p) {
@@ -746,7 +749,7 @@ pub spec fn Layout.lists_row(self, areas: [Area], row: Int, end: Int) -> Bool {
 }
 
 // Whether these are the cells that are partly inside an area, once each and in reading order.
-pub spec fn Layout.are_cells_cut_by(self, cells: [Area], area: Area) -> Bool {
+pub spec fn Layout.are_trimmed_by_paste(self, cells: [Area], area: Area) -> Bool {
   (every cell in cells {
     @has_area(cell) and cell.overlaps(area) and not area.contains(cell)
   })
@@ -779,7 +782,7 @@ spec fn Layout.is_band(self, band: Area, area: Area, axis: Axis) -> Bool {
   @contains(area)
     and area.contains(band)
     and band.lines(axis.other()) == area.lines(axis.other())
-    and @cuts_no_cell(band)
+    and @is_expanded(band)
     and (every p: Position {
       if band.has(p) { @area_at(p).lines(axis) == band.lines(axis) }
     })
@@ -802,8 +805,9 @@ pub spec fn Layout.has_area(self, area: Area) -> Bool {
   @has(area.top_left()) and @area_at(area.top_left()) == area
 }
 
-// Whether a span crosses one of some edges, and doesn't cover all of `lines`.
-pub spec fn is_torn(span: Span, lines: Span, edges: [Size]) -> Bool {
+// Whether a cell's span stops a move or a sort from parting `lines` at some edges. It does if it
+// crosses one of those edges, and doesn't cover all of `lines`.
+pub spec fn blocks_reordering(span: Span, lines: Span, edges: [Size]) -> Bool {
   not span.contains(lines) and any edge in edges { span.crosses(edge) }
 }
 
@@ -814,11 +818,11 @@ pub spec fn Layout.is_covered_at(self, axis: Axis, edge: Size, lines: Span) -> B
   }
 }
 
-// Whether a new order cuts no cell, and keeps each one's lines next to each other.
+// Whether no cell straddles the run, and a new order keeps each one's lines next to each other.
 pub spec fn Layout.allows(self, axis: Axis, order: Permutation) -> Bool {
   every p: Position {
     if @has(p) {
-      not is_cut(@area_at(p).lines(axis), order.lines)
+      not straddles_run(@area_at(p).lines(axis), order.lines)
         and order.keeps_together(@area_at(p).lines(axis))
     }
   }
@@ -834,8 +838,8 @@ pub spec fn Layout.is_same_size(self, other: Layout) -> Bool {
   @row_count() == other.row_count() and @column_count() == other.column_count()
 }
 
-// Whether each cell is either all inside an area or all outside it.
-pub spec fn Layout.cuts_no_cell(self, area: Area) -> Bool {
+// Whether a selection needs no expanding, since each cell is either all inside it or all outside.
+pub spec fn Layout.is_expanded(self, area: Area) -> Bool {
   every p: Position {
     if @has(p) and area.has(p) { area.contains(@area_at(p)) }
   }

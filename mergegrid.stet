@@ -12,7 +12,7 @@ part grid/reordering
 part grid/sorting
 part proofs/saving, proofs/reordering
 
-import ./geometry { is_cut, skip_lines }
+import ./geometry { straddles_run, skip_lines }
 import ./grouping
 import ./layout { Layout }
 import ./matrix
@@ -184,7 +184,7 @@ pub spec fn Grid.is_fresh(self, p: Position) -> Bool {
 
 // Whether an area is inside the grid, and cuts through no cell.
 pub spec fn Grid.is_selectable(self, area: Area) -> Bool {
-  @contains(area) and @layout.cuts_no_cell(area)
+  @contains(area) and @layout.is_expanded(area)
 }
 
 pub spec fn Grid.is_same_size(self, other: Grid<T>) -> Bool { @layout.is_same_size(other.layout) }

@@ -99,18 +99,18 @@ pub fn Grid.merge_across<T: Owned + Copy, E>(
   claim identical(@blank, old @blank) and @is_same_size(old self)
   claim (fails OutOfBounds) == not (old self).contains(selection)
 
-  // It's refused if a cell ties lines together, with the first such cell.
+  // It's refused if a cell covers only part of several lines, with the first such cell.
   claim if fails WouldTear(torn) {
     spec area = (old self).expand(selection)
     (old @layout).has_area(torn.area)
       and area.contains(torn.area)
-      and torn.area.ties_lines_of(area, axis)
+      and torn.area.blocks_merge_across(area, axis)
   }
 
   claim if (old self).contains(selection) {
     spec area = (old self).expand(selection)
     every p: Position {
-      if area.has(p) and (old self).area(p).ties_lines_of(area, axis) {
+      if area.has(p) and (old self).area(p).blocks_merge_across(area, axis) {
         fails WouldTear(torn) and not (old self).area(p).top_left().is_before(torn.area.top_left())
       }
     }
@@ -166,7 +166,7 @@ pub fn Grid.merge_across<T: Owned + Copy, E>(
 
   spec before = self
   area = @expand(selection)
-  if @layout.first_tying(area, axis) is some(cell) { fail WouldTear { area: cell } }
+  if @layout.first_to_block_merge_across(area, axis) is some(cell) { fail WouldTear { area: cell } }
   bands = @layout.bands(area, axis)
   prove every p: Position {
     if area.has(p) {

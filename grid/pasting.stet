@@ -67,7 +67,7 @@ pub fn Grid.paste(edit self, at: Position, source: Grid<T>) -> ignorable List<Ar
   // The result names exactly the cells that were trimmed, once each and in reading order.
   claim if succeeds and (is_one_position or source.bounds() is none) { result.is_empty() }
   claim if succeeds and not is_one_position and source.bounds() is some(bounds) {
-    (old @layout).are_cells_cut_by(result, bounds.moved(at.row, at.column))
+    (old @layout).are_trimmed_by_paste(result, bounds.moved(at.row, at.column))
   }
 
   if not (0 <= at.row <= @row_count() and 0 <= at.column <= @column_count()) { fail OutOfBounds {} }
@@ -80,7 +80,7 @@ pub fn Grid.paste(edit self, at: Position, source: Grid<T>) -> ignorable List<Ar
   target = bounds.moved(at.row, at.column)
   @grow_to(:rows, target.rows.end)
   @grow_to(:columns, target.columns.end)
-  trimmed = @layout.cells_cut_by(target)
+  trimmed = @layout.cells_trimmed_by_paste(target)
   @overwrite(target, source)
   trimmed
 }

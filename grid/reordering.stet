@@ -48,7 +48,7 @@ pub fn Grid.move(edit self, axis: Axis, at: Int, count: Size, before: Int) -> ig
   // The run changes places with the lines that it passes. A cell stays in one piece if it's within
   // either of those, outside both, or over all of both.
   affected = Span(min(at, before), max(at + count, before))
-  if @layout.first_torn(axis, affected, [at, at + count, before]) is some(area) {
+  if @layout.first_to_block_reordering(axis, affected, [at, at + count, before]) is some(area) {
     fail WouldTear { area }
   }
 

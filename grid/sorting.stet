@@ -29,18 +29,18 @@ pub fn Grid.sort<T: Owned + Copy, K: Ordered + Copy, E>(
   claim if fails { identical(self, old self) }
   claim identical(@blank, old @blank)
 
-  // It's refused if the run cuts a cell, with the first such cell.
+  // It's refused if a cell straddles the run, with the first such cell.
   claim if fails WouldTear(torn) {
     count > 0
       and (old @layout).has_area(torn.area)
-      and is_cut(torn.area.lines(axis), Span(at, at + count))
+      and straddles_run(torn.area.lines(axis), Span(at, at + count))
   }
 
   claim every p: Position {
     if is_inside
         and count > 0
         and (old self).has(p)
-        and is_cut((old self).area(p).lines(axis), Span(at, at + count)) {
+        and straddles_run((old self).area(p).lines(axis), Span(at, at + count)) {
       fails WouldTear(torn) and not (old self).area(p).top_left().is_before(torn.area.top_left())
     }
   }
@@ -69,7 +69,9 @@ pub fn Grid.sort<T: Owned + Copy, K: Ordered + Copy, E>(
   if not (@has_run(axis, at, count) and @has_run(axis.other(), key_line, 1)) { fail OutOfBounds {} }
   if count == 0 { return [] }
   run = Span(at, at + count)
-  if @layout.first_torn(axis, run, [run.start, run.end]) is some(area) { fail WouldTear { area } }
+  if @layout.first_to_block_reordering(axis, run, [run.start, run.end]) is some(area) {
+    fail WouldTear { area }
+  }
 
   spans = @layout.spans_along(axis, run, key_line)
   ranks = ranks_of(@contents_along(axis, spans, key_line).map(key), order)
@@ -82,7 +84,7 @@ pub fn Grid.sort<T: Owned + Copy, K: Ordered + Copy, E>(
 fn sorted_order(layout: Layout, axis: Axis, run: Span, ranks: [Int]) -> Permutation {
   require run.end <= layout.line_count(axis) and ranks.size == run.size()
   proved require every p: Position {
-    if layout.has(p) { not is_cut(layout.area_at(p).lines(axis), run) }
+    if layout.has(p) { not straddles_run(layout.area_at(p).lines(axis), run) }
   }
 
   claim result.lines == run and layout.allows(axis, result)

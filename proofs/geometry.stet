@@ -75,18 +75,18 @@ pub proof fn along_is_on_both_lines(axis: Axis, line: Int, across: Int) {
   claim p.line(axis) == line and p.line(axis.other()) == across
 }
 
-pub proof fn a_cut_leaves_lines_out_of_both(span: Span, run: Span) {
-  claim is_cut(span, run)
+pub proof fn straddling_leaves_lines_out_of_both(span: Span, run: Span) {
+  claim straddles_run(span, run)
     == ((any line: Int { span.has(line) and run.has(line) })
       and (any line: Int { span.has(line) and not run.has(line) })
       and any line: Int { run.has(line) and not span.has(line) })
 }
 
-pub proof fn a_tie_leaves_part_of_each_line(cell: Area, selection: Area) {
+pub proof fn blocking_cell_has_part_of_each_line(cell: Area, selection: Area) {
   require selection.contains(cell)
-  claim cell.ties_lines_of(selection, :rows)
+  claim cell.blocks_merge_across(selection, :rows)
     == (cell.rows.has(cell.rows.start + 1) and cell.columns != selection.columns)
-  claim cell.ties_lines_of(selection, :columns)
+  claim cell.blocks_merge_across(selection, :columns)
     == (cell.columns.has(cell.columns.start + 1) and cell.rows != selection.rows)
 }
 

@@ -16,7 +16,7 @@ pub proof fn shares_cell(layout: Layout, p: Position, q: Position) {
 
 // If an area cuts no cell, a cell that has a position outside it is all outside it.
 pub proof fn outside_stays_outside(layout: Layout, area: Area) {
-  require layout.cuts_no_cell(area)
+  require layout.is_expanded(area)
   claim every p: Position {
     if layout.has(p) and not area.has(p) { not layout.area_at(p).overlaps(area) }
   } by {
@@ -34,11 +34,11 @@ pub proof fn outside_stays_outside(layout: Layout, area: Area) {
   }
 }
 
-// If no cell ties lines together, all the cells of a line cover the same lines.
+// If no cell blocks a merge across, all the cells of a line cover the same lines.
 proof fn band_has_whole_cells(layout: Layout, area: Area, axis: Axis, line: Size) {
-  require layout.contains(area) and layout.cuts_no_cell(area) and area.lines(axis).has(line)
+  require layout.contains(area) and layout.is_expanded(area) and area.lines(axis).has(line)
   require every p: Position {
-    if area.has(p) { not layout.area_at(p).ties_lines_of(area, axis) }
+    if area.has(p) { not layout.area_at(p).blocks_merge_across(area, axis) }
   }
 
   claim layout.is_band(layout.band_at(area, axis, line), area, axis)
@@ -195,7 +195,7 @@ proof fn overlay_tiles(layout: Layout, target: Area, source: Layout) {
 
 // A layout's claims, for the positions of an area, counted from that area's top left.
 proof fn crop_tiles(layout: Layout, area: Area) {
-  require layout.contains(area) and layout.cuts_no_cell(area)
+  require layout.contains(area) and layout.is_expanded(area)
   claim every p: Position {
     if 0 <= p.row < area.rows.size() and 0 <= p.column < area.columns.size() {
       spec source = Position(p.row + area.rows.start, p.column + area.columns.start)
@@ -219,8 +219,9 @@ spec fn follows(span: Span, before: Span, order: Permutation) -> Bool {
 }
 
 spec fn can_reorder(line: [Span], order: Permutation) -> Bool {
-  is_partition(line)
-    and every span in line { not is_cut(span, order.lines) and order.keeps_together(span) }
+  is_partition(line) and every span in line {
+    not straddles_run(span, order.lines) and order.keeps_together(span)
+  }
 }
 
 spec fn is_reordered(line: [Span], before: [Span], order: Permutation) -> Bool {
@@ -236,7 +237,7 @@ proof fn rows_can_be_reordered(layout: Layout, order: Permutation) {
   rows_are_partitions(layout)
   prove every row in 0..layout.row_count() {
     every column in 0..layout.column_count() {
-      not is_cut(layout.column_spans[row][column], order.lines)
+      not straddles_run(layout.column_spans[row][column], order.lines)
         and order.keeps_together(layout.column_spans[row][column])
     }
   } by {

@@ -112,7 +112,7 @@ test "a cell that covers all of several lines stays, and its area is returned on
   expect picture_of(grid) == "Note < a+b / ^ ^ ^"
 }
 
-test "a tall cell that's as wide as the selection stays, and one beside it ties no rows" {
+test "a tall cell that's as wide as the selection stays, and one beside it blocks nothing" {
   var grid = grid_of("a < x / ^ ^ ^ / b c ^ / d e ^")
   (areas, asked) = join_across(edit grid, area(0, 0, 4, 2), :rows)
   expect picture_of(grid) == "a < x / ^ ^ ^ / b+c < ^ / d+e < ^"
