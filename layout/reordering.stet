@@ -1,0 +1,217 @@
+// Putting lines in a new order, and finding what would stop that. Moving and sorting share this.
+
+part of layout
+
+// Puts lines in a new order, which has to keep each cell's lines next to each other.
+pub fn Layout.reorder(edit self, axis: Axis, order: Permutation) {
+  require order.lines.end <= @line_count(axis)
+  proved require @allows(axis, order)
+  claim @is_same_size(old self)
+  claim every p: Position {
+    every q: Position {
+      if @has(p) {
+        @area_at(p).has(q) == (old self).area_at(order.origin(axis, p)).has(order.origin(axis, q))
+      }
+    }
+  }
+
+  if axis is :rows { @transpose() }
+  @reorder_columns(order)
+  if axis is :rows { @transpose() }
+}
+
+fn Layout.reorder_columns(edit self, order: Permutation) {
+  require order.lines.end <= @column_count()
+  proved require @allows(:columns, order)
+  claim @is_same_size(old self)
+  claim every p: Position {
+    every q: Position {
+      if @has(p) {
+        @area_at(p).has(q)
+          == (old self).area_at(order.origin(:columns, p)).has(order.origin(:columns, q))
+      }
+    }
+  }
+
+  spec before = self
+  proof rows_can_be_reordered(self, order)
+
+  order.apply(edit @row_spans)
+  for edit row in @column_spans { reorder_spans(edit row, order) }
+
+  proof reordering_tiles(before, order, @column_spans, @row_spans)
+}
+
+fn reorder_spans(edit line: List<Span>, order: Permutation) {
+  require order.lines.end <= line.size
+  proved require can_reorder(line, order)
+  claim is_reordered(line, old line, order)
+
+  Span { start, end } = order.lines
+
+  // A cell that covers the whole run stays where it is. Any other one is all inside it.
+  if line[start].contains(order.lines) { return }
+  old_spans = copy line[start..end]
+  var first = start
+  while first < end {
+    invariant every i in 0..line.size {
+      if start <= i < first {
+        follows(line[i], (old line)[order.source(i)], order)
+      } else {
+        line[i] == (old line)[i]
+      }
+    }
+
+    // A new cell begins here.
+    invariant first == start
+      or first == end
+      or not (old line)[order.source(first - 1)].has(order.source(first))
+
+    cell = old_spans[order.source(first) - start]
+    var next = first + 1
+    while next < end and cell.has(order.source(next)) { next += 1 }
+
+    // The order keeps the cell's lines together, so this stretch is all of them.
+    prove follows(Span(first, next), cell, order)
+    line[first..next].fill(Span(first, next))
+    first = next
+  }
+}
+
+// The first cell, in reading order, that stops a move or a sort from parting `lines` at some edges.
+pub fn Layout.first_to_block_reordering(self, axis: Axis, lines: Span, edges: [Size]) -> Area? {
+  claim if result is some(area) {
+    @has_area(area) and blocks_reordering(area.lines(axis), lines, edges)
+  }
+
+  claim every p: Position {
+    if @has(p) and blocks_reordering(@area_at(p).lines(axis), lines, edges) {
+      result is some(area) and not @area_at(p).top_left().is_before(area.top_left())
+    }
+  }
+
+  var first: Area? = none
+  for done, edge in edges {
+    if edge >= @line_count(axis) { continue }
+    for across in 0..@line_count(axis.other()) {
+      invariant every p: Position {
+        if @has(p) {
+          spec span = @area_at(p).lines(axis)
+          spec is_seen =
+            span.crosses(edge) and not span.contains(lines) and p.line(axis.other()) < across
+          if is_seen or blocks_reordering(span, lines, edges[..done]) {
+            first is some(area) and not @area_at(p).top_left().is_before(area.top_left())
+          }
+        }
+      }
+
+      area = @area_at(Position.along(axis, edge, across))
+      if not area.lines(axis).crosses(edge) or area.lines(axis).contains(lines) { continue }
+      if first is some(found) and found.top_left().is_before(area.top_left()) { continue }
+      first = area
+    }
+  }
+
+  first
+}
+
+// An edge's tie, which is the part of `lines` that's covered by every cell that crosses the edge.
+// Lines on its two sides can only be parted by a move or a sort that stays within this.
+pub fn Layout.tie_at(self, axis: Axis, lines: Span, edge: Size) -> Span {
+  require lines.start <= edge <= lines.end <= @line_count(axis)
+  claim lines.contains(result)
+  claim every p: Position {
+    if @has(p) and @area_at(p).lines(axis).crosses(edge) {
+      @area_at(p).lines(axis).contains(result)
+    }
+  }
+
+  claim every other: Span {
+    if lines.contains(other) and @is_covered_at(axis, edge, other) { result.contains(other) }
+  }
+
+  if edge == @line_count(axis) { return lines }
+  var tie = lines
+  for across in 0..@line_count(axis.other()) {
+    invariant every p: Position {
+      if @has(p) and @area_at(p).lines(axis).crosses(edge) and p.line(axis.other()) < across {
+        @area_at(p).lines(axis).contains(tie)
+      }
+    }
+
+    span = @area_at(Position.along(axis, edge, across)).lines(axis)
+    if span.crosses(edge) {
+      tie = Span(max(tie.start, span.start), min(tie.end, span.end))
+    }
+  }
+
+  tie
+}
+
+// The tie at each edge of a run, including both ends, with lines counted from the run's start.
+pub fn Layout.ties_in(self, axis: Axis, run: Span) -> List<Span> {
+  require run.end <= @line_count(axis)
+  claim result.size == run.size() + 1
+  claim every edge, tie in result {
+    spec found = @tie_at(axis, run, run.start + edge)
+    tie.start == found.start - run.start and tie.end == found.end - run.start
+  }
+
+  List.filled_by(run.size() + 1, edge => {
+    tie = @tie_at(axis, run, run.start + edge)
+    Span(tie.start - run.start, tie.end - run.start)
+  })
+}
+
+// Divides a run into the lines of each cell that covers it where line `across` crosses it, in
+// order.
+pub fn Layout.spans_along(self, axis: Axis, run: Span, across: Size) -> List<Span> {
+  require run.end <= @line_count(axis) and across < @line_count(axis.other())
+  claim result.all(span => run.contains(span))
+  claim every line in run.start..run.end {
+    any span in result {
+      @area_at(Position.along(axis, span.start, across))
+        == @area_at(Position.along(axis, line, across))
+    }
+  }
+
+  var spans = List<Span>(), next = run.start
+  for line in run.start..run.end {
+    invariant line <= next <= run.end
+    invariant every done in run.start..next {
+      any span in spans {
+        @area_at(Position.along(axis, span.start, across))
+          == @area_at(Position.along(axis, done, across))
+      }
+    }
+
+    if line < next { continue }
+    next = min(@area_at(Position.along(axis, line, across)).lines(axis).end, run.end)
+    spans.push(Span(line, next))
+  }
+
+  spans
+}
+
+// Whether no cell straddles the run, and a new order keeps each one's lines next to each other.
+pub spec fn Layout.allows(self, axis: Axis, order: Permutation) -> Bool {
+  every p: Position {
+    if @has(p) {
+      not straddles_run(@area_at(p).lines(axis), order.lines)
+        and order.keeps_together(@area_at(p).lines(axis))
+    }
+  }
+}
+
+// Whether a cell's span stops a move or a sort from parting `lines` at some edges. It does if it
+// crosses one of those edges, and doesn't cover all of `lines`.
+pub spec fn blocks_reordering(span: Span, lines: Span, edges: [Size]) -> Bool {
+  not span.contains(lines) and any edge in edges { span.crosses(edge) }
+}
+
+// Whether each cell that crosses an edge covers all of `lines`.
+pub spec fn Layout.is_covered_at(self, axis: Axis, edge: Size, lines: Span) -> Bool {
+  every p: Position {
+    if @has(p) and @area_at(p).lines(axis).crosses(edge) { @area_at(p).lines(axis).contains(lines) }
+  }
+}
