@@ -3,10 +3,11 @@
 
 pub module
 
+part grid/selecting
+part grid/cursor
 part grid/merging
 part grid/lines
 part grid/pasting
-part grid/moving
 part grid/rows
 part grid/reordering
 part grid/sorting

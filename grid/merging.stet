@@ -1,38 +1,6 @@
-// Selecting, merging and splitting cells.
+// Merging and splitting cells.
 
 part of mergegrid
-
-// Returns the selection that a drag between two positions makes, in either direction. That's the
-// smallest rectangle that has both and cuts through no cell.
-pub fn Grid.select(self, from: Position, to: Position) -> Area fails OutOfBounds {
-  claim fails == not (@has(from) and @has(to))
-  claim if succeeds {
-    result.has(from) and result.has(to) and @is_selectable(result)
-  }
-
-  claim if succeeds {
-    every other: Area {
-      if other.has(from) and other.has(to) and @is_selectable(other) { other.contains(result) }
-    }
-  }
-
-  if not (@has(from) and @has(to)) { fail OutOfBounds {} }
-  @layout.expand(Area.at(from).hull(Area.at(to)))
-}
-
-// Returns the smallest rectangle that contains the selection and cuts through no cell.
-pub fn Grid.expand(self, selection: Area) -> Area fails OutOfBounds {
-  claim fails == not @contains(selection)
-  claim if succeeds { result.contains(selection) and @is_selectable(result) }
-  claim if succeeds {
-    every other: Area {
-      if other.contains(selection) and @is_selectable(other) { other.contains(result) }
-    }
-  }
-
-  if not @contains(selection) { fail OutOfBounds {} }
-  @layout.expand(selection)
-}
 
 // Expands the selection, makes it one cell, and returns that cell's area. `combine` is given the
 // contents of the cells that are joined, in reading order, and returns the new cell's. It isn't

@@ -1,36 +1,15 @@
 import mergegrid { OutOfBounds, Position }
 import ./pictures { area, grid_of, picture_of }
 
-test "a selection that cuts no cell stays as it is" {
-  grid = grid_of("a < b / c d ^")
-  expect grid.expand(area(0, 0, 2, 2)) == area(0, 0, 2, 2)
-}
-
-test "a selection takes in the cells that it cuts, and those that they cut" {
-  grid = grid_of("a < b x / c d ^ y / ^ e < z / f g h i")
-  expect grid.expand(area(1, 1, 2, 2)) == area(1, 1, 2, 2)
-  expect grid.expand(area(0, 1, 1, 2)) == area(0, 0, 1, 2)
-  expect grid.expand(area(1, 1, 2, 3)) == area(0, 0, 3, 3)
-}
-
-test "a drag selects the same cells in any direction" {
-  grid = grid_of("a b c / d < e / f g h")
-  (from, to) = each((Position(0, 1), Position(1, 2)), (Position(1, 1), Position(0, 2)))
-  expect grid.select(from, to) == area(0, 0, 2, 3) and grid.select(to, from) == area(0, 0, 2, 3)
-}
-
-test "a selection has to be inside the grid" {
-  var grid = grid_of("a b / c d")
-  expect grid.select(Position(0, 0), Position(-1, 0)) fails OutOfBounds {}
-  expect grid.select(Position(Int.max_value(), 0), Position(0, 0)) fails OutOfBounds {}
-  expect grid.expand(area(0, 0, 1, 3)) fails OutOfBounds {}
-  expect grid.merge(area(0, 0, 3, 1), texts => texts.join("")) fails OutOfBounds {}
-}
-
 test "a merge combines each cell once, in reading order" {
   var grid = grid_of("a b < x / c ^ ^ y / d e f z")
   expect grid.merge(area(1, 0, 3, 2), texts => texts.join("")) == area(0, 0, 3, 3)
   expect picture_of(grid) == "abcdef < < x / ^ ^ ^ y / ^ ^ ^ z"
+}
+
+test "a selection to merge has to be inside the grid" {
+  var grid = grid_of("a b / c d")
+  expect grid.merge(area(0, 0, 3, 1), texts => texts.join("")) fails OutOfBounds {}
 }
 
 test "merging one cell doesn't combine its content again" {

@@ -1,5 +1,5 @@
-import mergegrid { Direction, Grid, OutOfBounds, Position }
-import ./pictures { area, grid_of }
+import mergegrid { Direction, Position }
+import ./pictures { grid_of }
 
 const pinwheel = "a < b / c d ^ / ^ e <"
 
@@ -36,18 +36,4 @@ test "tabbing passes over rows in which no cell begins" {
   expect grid.previous_cell(Position(2, 1)) == Position(0, 1)
   expect grid.next_cell(Position(2, 0)) is none and grid.previous_cell(Position(1, 0)) is none
   expect grid.next_cell(Position(-1, 0)) is none and grid.previous_cell(Position(3, 0)) is none
-}
-
-test "cells are listed once each, in reading order" {
-  grid = grid_of(pinwheel)
-  expect grid.cells().map(cell => cell.content[..]).join("") == "abcde"
-  expect grid.cells_in(area(0, 1, 1, 2)).map(cell => cell.area) == [area(0, 0, 1, 2)]
-  expect grid.cells_in(area(1, 1, 2, 3)).map(cell => cell.content[..]).join("") == "abcde"
-  expect grid.cells_in(area(0, 0, 1, 4)) fails OutOfBounds {}
-  expect Grid<Text>.new(0, 2, ".").cells().is_empty()
-}
-
-test "a selection lists just its own cells" {
-  grid = grid_of("a b c d / e f < g / h i j ^")
-  expect grid.cells_in(area(1, 2, 3, 3)).map(cell => cell.content[..]).join("") == "fij"
 }

@@ -1,4 +1,4 @@
-// Moving from cell to cell.
+// Where the arrow keys and Tab take the cursor.
 
 part of mergegrid
 
@@ -78,67 +78,6 @@ pub fn Grid.previous_cell(self, from: Position) -> Position? {
   }
 
   none
-}
-
-// Returns each cell once, in the reading order of their top left positions.
-pub fn Grid.cells(self) -> List<Cell<T>> {
-  claim if @bounds() is some(bounds) { @lists(result, bounds) } else { result.is_empty() }
-
-  bounds = @bounds() else return []
-  @cells_beginning_in(bounds)
-}
-
-// Expands the selection, and returns its cells in the same order.
-pub fn Grid.cells_in(self, selection: Area) -> List<Cell<T>> fails OutOfBounds {
-  claim fails == not @contains(selection)
-  claim if succeeds { @lists(result, @expand(selection)) }
-
-  @cells_beginning_in(@expand(selection))
-}
-
-fn Grid.cells_beginning_in(self, area: Area) -> List<Cell<T>> {
-  require @contains(area)
-  proved require @is_selectable(area)
-  claim @lists(result, area)
-
-  anchors = @layout.anchors_in(area)
-  var cells = List<Cell<T>>()
-  cells.reserve(anchors.size)
-  for done, p in anchors {
-    invariant cells.size == done and every i, cell in cells {
-      cell.area == @area(anchors[i]) and identical(cell.content, @content(anchors[i]))
-    }
-
-    cells.push(Cell { area: @layout.area_at(p), content: @contents[p.row][p.column] })
-  }
-
-  prove every p: Position {
-    if area.has(p) {
-      any cell in cells { cell.area.has(p) }
-    }
-  } by {
-    if area.has(p) {
-      layout.shares_cell(@layout, p, @area(p).top_left())
-      prove anchors.find(@area(p).top_left()) is some(i) and cells[i].area.has(p)
-    }
-  }
-
-  cells
-}
-
-// Whether these are the cells that cover an area, once each and in reading order.
-pub spec fn Grid.lists(self, cells: [Cell<T>], area: Area) -> Bool {
-  (every cell in cells {
-    area.contains(cell.area) and @has_cell(cell.area, cell.content)
-  })
-    and (every i in 1..cells.size {
-      cells[i - 1].area.top_left().is_before(cells[i].area.top_left())
-    })
-    and every p: Position {
-      if area.has(p) {
-        any cell in cells { cell.area.has(p) }
-      }
-    }
 }
 
 // Whether a straight line in this direction leads from one position to the other.
