@@ -6,11 +6,14 @@ pub module
 part grid/selecting
 part grid/cursor
 part grid/merging
-part grid/lines
+part grid/inserting
+part grid/deleting
 part grid/pasting
-part grid/rows
-part grid/reordering
+part grid/moving
 part grid/sorting
+part grid/reordering
+part grid/importing
+part grid/saving
 part proofs/saving, proofs/reordering
 
 import ./geometry { straddles_run, skip_lines }

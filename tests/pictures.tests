@@ -1,7 +1,7 @@
 // Lets a test write a grid as one line, such as "a < b / ^ ^ .". A slash ends a row, and a dot is a
 // blank cell. "<" continues a cell along its top row, and "^" continues the cell above.
 
-import mergegrid { Area, Grid, Position, Span }
+import mergegrid { Area, Grid, Position, Span, SpanningCell }
 
 pub fn picture_of(grid: Grid<Text>) -> Text {
   List
@@ -46,4 +46,9 @@ pub fn prices() -> Grid<Text> {
 // The bottom row and the right column are just outside the area.
 pub fn area(top: Size, left: Size, bottom: Size, right: Size) -> Area {
   Area(Span(top, bottom), Span(left, right))
+}
+
+// A cell of the rows that are imported or saved.
+pub fn cell(content: Str, row_span: Int = 1, column_span: Int = 1) -> SpanningCell<Text> {
+  SpanningCell<Text> { content, row_span, column_span }
 }

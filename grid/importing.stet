@@ -1,4 +1,4 @@
-// Converting between a grid and rows of spanning cells.
+// Building a grid from uneven rows of spanning cells.
 
 part of mergegrid
 
@@ -76,18 +76,6 @@ pub proof fn import_is_limited_by_default<T: Owned + Copy>(
   }
 }
 
-// Lists the cells that begin in each row, as a document would store them. from_rows turns them back
-// into the same grid with no repairs, except that a grid with no rows forgets its columns.
-pub fn Grid.to_rows(self) -> List<List<SpanningCell<T>>> {
-  claim @is_saved_as(result, @layout.areas_by_row())
-
-  @layout.areas_by_row().map(areas => areas.map(area => SpanningCell<T> {
-    content: @contents[area.rows.start][area.columns.start],
-    row_span: area.rows.size(),
-    column_span: area.columns.size(),
-  }))
-}
-
 fn Grid.put_row(edit self, areas: [Area], cells: [SpanningCell<T>]) {
   require areas.size == cells.size
   proved require placement.go_left_to_right(areas) and every area in areas { @is_unmerged(area) }
@@ -122,18 +110,6 @@ pub spec fn Grid.has_cell(self, area: Area, content: T) -> Bool {
   @has(area.top_left())
     and @area(area.top_left()) == area
     and identical(@content(area.top_left()), content)
-}
-
-// Whether the rows have the spans and the contents of the cells at these areas.
-pub spec fn Grid.is_saved_as(self, rows: [List<SpanningCell<T>>], placed: [List<Area>]) -> Bool {
-  rows.size == placed.size and every row, areas in placed {
-    rows[row].size == areas.size and every i, area in areas {
-      spec cell = rows[row][i]
-      cell.row_span == area.rows.size()
-        and cell.column_span == area.columns.size()
-        and @has_cell(area, cell.content)
-    }
-  }
 }
 
 spec fn Grid.is_unmerged(self, area: Area) -> Bool {

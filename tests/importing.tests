@@ -1,10 +1,6 @@
 import mergegrid { Grid, OutOfBounds, SpanningCell, TooLarge }
 import system
-import ./pictures { grid_of, picture_of }
-
-fn cell(content: Str, row_span: Int = 1, column_span: Int = 1) -> SpanningCell<Text> {
-  SpanningCell<Text> { content, row_span, column_span }
-}
+import ./pictures { cell, picture_of }
 
 // The grid's picture, and then a line for each repair.
 fn built(rows: [List<SpanningCell<Text>>], max_positions: Size = system.no_limit) -> List<Text> {
@@ -223,17 +219,6 @@ test "a cell that's pushed far to the right is refused, with no memory spent on 
   rows: List<List<SpanningCell<Text>>> = [[cell("e", 1, 1_000_000_000_000), cell("f")]]
   expect Grid<Text>.from_rows(rows, ".", 1_000_000) fails TooLarge { max_positions: 1_000_000 }
   expect Grid<Text>.from_rows(rows, ".") fails TooLarge { max_positions: 10_000_000 }
-}
-
-test "a cell is listed only in the row where it begins" {
-  expect grid_of("a < b / ^ ^ ^").to_rows() == [[cell("a", 2, 2), cell("b", 2)], []]
-}
-
-test "a grid with no rows has no bounds, and loses its columns when it's saved and loaded" {
-  grid = Grid<Text>.new(0, 3, ".")
-  expect grid.bounds() is none
-  (loaded, repairs) = Grid<Text>.from_rows(grid.to_rows(), ".")
-  expect loaded.row_count() == 0 and loaded.column_count() == 0 and repairs.is_empty()
 }
 
 test "a refusal says why" {
