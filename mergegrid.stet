@@ -14,6 +14,7 @@ part grid/sorting
 part grid/reordering
 part grid/importing
 part grid/saving
+part grid/contents
 part proofs/saving, proofs/reordering
 
 import ./geometry { straddles_run, skip_lines }
@@ -56,6 +57,16 @@ OutOfBounds is Shown {
   fn text(self) -> Text { "that's outside the grid" }
 }
 
+// A move, a sort or a merge across would have torn a cell apart. `area` is that of the first such
+// cell in reading order. The grid is left as it was.
+pub data WouldTear { area: Area }
+
+WouldTear is Shown {
+  fn text(self) -> Text {
+    "that would tear apart the cell at row {@area.rows.start}, column {@area.columns.start}"
+  }
+}
+
 // Makes a grid of blank cells, none of which is merged.
 pub fn Grid.new(row_count: Size, column_count: Size, take blank: T) -> Grid<T> {
   claim result.row_count() == row_count and result.column_count() == column_count
@@ -87,6 +98,11 @@ pub fn Grid.bounds(self) -> Area? {
 
 // Whether all of an area is inside the grid.
 pub fn Grid.contains(self, area: Area) -> Bool { @layout.contains(area) }
+
+// Whether the grid has `count` lines from line `at`. A run of none may start one past the last.
+fn Grid.has_run(self, axis: Axis, at: Int, count: Size) -> Bool {
+  0 <= at <= @line_count(axis) - count
+}
 
 // Returns the cell that covers a position, or none if that's outside the grid.
 pub fn Grid.cell_at(self, position: Position) -> Cell<T>? {
@@ -150,14 +166,6 @@ fn Grid.replace_content(edit self, position: Position, take content: T) -> T {
   replace(edit @contents[anchor.row][anchor.column], content)
 }
 
-// The content of the cell that begins at a position. Closures read through this, since an index
-// that's written inside one can't be proved to be in range.
-fn Grid.content_at(self, anchor: Position) -> read T {
-  require @has(anchor)
-
-  @contents[anchor.row][anchor.column]
-}
-
 // The claims here and in grid/ are written in these terms.
 
 // What a change makes of a copy of some content.
@@ -179,6 +187,13 @@ pub spec fn Grid.content(self, p: Position) -> T {
   require @has(p)
 
   @contents[@area(p).rows.start][@area(p).columns.start]
+}
+
+// Whether the grid has a cell with exactly this area and content.
+pub spec fn Grid.has_cell(self, area: Area, content: T) -> Bool {
+  @has(area.top_left())
+    and @area(area.top_left()) == area
+    and identical(@content(area.top_left()), content)
 }
 
 // Whether a position is a blank cell by itself.

@@ -55,50 +55,3 @@ pub fn Grid.delete(edit self, axis: Axis, at: Int, count: Size = 1) fails OutOfB
     )
   }
 }
-
-// Before an edit removes the positions of `hole`, this finds the cells that begin there and reach
-// outside, and copies each one's content to the first position that it will have left.
-fn rescue_contents<T: Owned + Copy>(edit contents: List<List<T>>, layout: Layout, hole: Area) {
-  require layout.contains(hole)
-  proved require fits(contents, layout)
-  claim fits(contents, layout)
-  claim every p: Position {
-    if layout.has(p) {
-      spec source = if is_heir(layout, hole, p) { layout.area_at(p).top_left() } else { p }
-      identical(contents[p.row][p.column], (old contents)[source.row][source.column])
-    }
-  }
-
-  anchors = layout.anchors_in(hole)
-  for done, anchor in anchors {
-    invariant every p: Position {
-      if layout.has(p) {
-        spec first = layout.area_at(p).top_left()
-        spec source = if is_heir(layout, hole, p) and anchors[..done].has(first) {
-          first
-        } else {
-          p
-        }
-
-        identical(contents[p.row][p.column], (old contents)[source.row][source.column])
-      }
-    }
-
-    area = layout.area_at(anchor)
-    if hole.contains(area) { continue }
-    heir = area.first_beyond(hole)
-    contents[heir.row][heir.column] = contents[anchor.row][anchor.column]
-  }
-}
-
-// Whether a position is the first that's left of a cell that begins in the hole.
-spec fn is_heir(layout: Layout, hole: Area, p: Position) -> Bool {
-  layout.has(p)
-    and hole.has(layout.area_at(p).top_left())
-    and p == layout.area_at(p).first_beyond(hole)
-}
-
-spec fn fits<T: Exact>(contents: [List<T>], layout: Layout) -> Bool {
-  contents.size == layout.row_count()
-    and every row in contents { row.size == layout.column_count() }
-}

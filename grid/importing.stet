@@ -105,13 +105,6 @@ internal spec fn Grid.is_built_from(
     }
 }
 
-// Whether the grid has a cell with exactly this area and content.
-pub spec fn Grid.has_cell(self, area: Area, content: T) -> Bool {
-  @has(area.top_left())
-    and @area(area.top_left()) == area
-    and identical(@content(area.top_left()), content)
-}
-
 spec fn Grid.is_unmerged(self, area: Area) -> Bool {
   @contains(area) and every p: Position {
     if area.has(p) { @area(p).is_single() }

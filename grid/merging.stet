@@ -206,25 +206,6 @@ fn Grid.contents_in(self, area: Area) -> List<T> {
   @layout.anchors_in(area).map(p => @content_at(p))
 }
 
-// Replaces the cells of an area with one cell.
-fn Grid.put(edit self, area: Area, take content: T) {
-  require @contains(area)
-  proved require @is_selectable(area)
-  claim @is_same_size(old self) and identical(@blank, old @blank)
-  claim every p: Position {
-    if area.has(p) {
-      @area(p) == area and identical(@content(p), old content)
-    } else if @has(p) {
-      @has_same_cell(old self, p)
-    }
-  }
-
-  proof layout.outside_stays_outside(@layout, area)
-  @layout.join(area)
-  matrix.fill(edit @contents, area.rows, area.columns, @blank)
-  @contents[area.rows.start][area.columns.start] = content
-}
-
 // Replaces the cells of each area with one cell, unless there's no content for it.
 fn Grid.put_each(edit self, areas: [Area], take contents: List<T?>) {
   require contents.size == areas.size and areas.all(area => @contains(area))

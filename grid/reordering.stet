@@ -2,20 +2,6 @@
 
 part of mergegrid
 
-// A move, a sort or a merge across would have torn a cell apart. `area` is that of the first such
-// cell in reading order. The grid is left as it was.
-pub data WouldTear { area: Area }
-
-WouldTear is Shown {
-  fn text(self) -> Text {
-    "that would tear apart the cell at row {@area.rows.start}, column {@area.columns.start}"
-  }
-}
-
-fn Grid.has_run(self, axis: Axis, at: Int, count: Size) -> Bool {
-  0 <= at <= @line_count(axis) - count
-}
-
 // Puts lines in a new order, which has to keep each cell's lines next to each other.
 fn Grid.reorder(edit self, axis: Axis, order: Permutation) {
   require order.lines.end <= @line_count(axis)
