@@ -37,7 +37,12 @@ fn rescue_contents<T: Owned + Copy>(edit contents: List<List<T>>, layout: Layout
   claim fits(contents, layout)
   claim every p: Position {
     if layout.has(p) {
-      spec source = if is_heir(layout, hole, p) { layout.area_at(p).top_left() } else { p }
+      spec source = if is_first_survivor(layout, hole, p) {
+        layout.area_at(p).top_left()
+      } else {
+        p
+      }
+
       identical(contents[p.row][p.column], (old contents)[source.row][source.column])
     }
   }
@@ -47,7 +52,7 @@ fn rescue_contents<T: Owned + Copy>(edit contents: List<List<T>>, layout: Layout
     invariant every p: Position {
       if layout.has(p) {
         spec first = layout.area_at(p).top_left()
-        spec source = if is_heir(layout, hole, p) and anchors[..done].has(first) {
+        spec source = if is_first_survivor(layout, hole, p) and anchors[..done].has(first) {
           first
         } else {
           p
@@ -59,13 +64,13 @@ fn rescue_contents<T: Owned + Copy>(edit contents: List<List<T>>, layout: Layout
 
     area = layout.area_at(anchor)
     if hole.contains(area) { continue }
-    heir = area.first_beyond(hole)
-    contents[heir.row][heir.column] = contents[anchor.row][anchor.column]
+    survivor = area.first_beyond(hole)
+    contents[survivor.row][survivor.column] = contents[anchor.row][anchor.column]
   }
 }
 
 // Whether a position is the first that's left of a cell that begins in the hole.
-spec fn is_heir(layout: Layout, hole: Area, p: Position) -> Bool {
+spec fn is_first_survivor(layout: Layout, hole: Area, p: Position) -> Bool {
   layout.has(p)
     and hole.has(layout.area_at(p).top_left())
     and p == layout.area_at(p).first_beyond(hole)

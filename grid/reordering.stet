@@ -9,16 +9,16 @@ fn Grid.reorder(edit self, axis: Axis, order: Permutation) {
   claim identical(@blank, old @blank)
   claim @is_reordering_of(old self, axis, place => order.source(place))
 
-  hand_down_contents(edit @contents, @layout, axis, order, @blank)
+  shift_to_future_anchors(edit @contents, @layout, axis, order, @blank)
   matrix.reorder(edit @contents, axis, order)
   @layout.reorder(axis, order)
 
-  proof heirs_become_anchors(old @layout, @layout, axis, order)
+  proof future_anchors_become_anchors(old @layout, @layout, axis, order)
 }
 
 // Before lines are reordered, this moves each cell's content to the position that will become its
 // top left.
-fn hand_down_contents<T: Owned + Copy>(
+fn shift_to_future_anchors<T: Owned + Copy>(
   edit contents: List<List<T>>,
   layout: Layout,
   axis: Axis,
@@ -37,7 +37,7 @@ fn hand_down_contents<T: Owned + Copy>(
       spec first = layout.area_at(p).top_left()
       identical(
         contents[p.row][p.column],
-        if p == heir_of(layout.area_at(p), axis, order) {
+        if p == future_anchor(layout.area_at(p), axis, order) {
           (old contents)[first.row][first.column]
         } else {
           blank
@@ -55,7 +55,7 @@ fn hand_down_contents<T: Owned + Copy>(
       if layout.has(p) {
         spec first = layout.area_at(p).top_left()
         spec holder = if anchors[..done].has(first) {
-          heir_of(layout.area_at(p), axis, order)
+          future_anchor(layout.area_at(p), axis, order)
         } else {
           first
         }
@@ -67,16 +67,16 @@ fn hand_down_contents<T: Owned + Copy>(
       }
     }
 
-    heir = heir_of(layout.area_at(anchor), axis, order)
-    prove layout.has(heir) and layout.area_at(heir) == layout.area_at(anchor)
-    if heir == anchor { continue }
+    future = future_anchor(layout.area_at(anchor), axis, order)
+    prove layout.has(future) and layout.area_at(future) == layout.area_at(anchor)
+    if future == anchor { continue }
     content = replace(edit contents[anchor.row][anchor.column], blank)
-    contents[heir.row][heir.column] = content
+    contents[future.row][future.column] = content
   }
 }
 
 // The position of a cell that will become its top left.
-fn heir_of(area: Area, axis: Axis, order: Permutation) -> Position {
+fn future_anchor(area: Area, axis: Axis, order: Permutation) -> Position {
   claim area.has(result)
 
   if not order.lines.has(area.lines(axis).start) { return area.top_left() }

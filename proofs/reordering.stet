@@ -64,8 +64,13 @@ proof fn fills_between(span: Span, at: Size, count: Size, before: Size, a: Int, 
   }
 }
 
-// Once lines are reordered, each cell's top left is the position that its content was handed to.
-proof fn heirs_become_anchors(before: Layout, after: Layout, axis: Axis, order: Permutation) {
+// Once lines are reordered, each cell's top left is the position that its content was shifted to.
+proof fn future_anchors_become_anchors(
+  before: Layout,
+  after: Layout,
+  axis: Axis,
+  order: Permutation,
+) {
   require order.lines.end <= before.line_count(axis) and after.is_same_size(before)
   require before.allows(axis, order)
   require every p: Position {
@@ -83,17 +88,17 @@ proof fn heirs_become_anchors(before: Layout, after: Layout, axis: Axis, order: 
       before.has(origin)
         and before.has(first)
         and before.area_at(first) == before.area_at(origin)
-        and first == heir_of(before.area_at(origin), axis, order)
+        and first == future_anchor(before.area_at(origin), axis, order)
         and after.is_anchor(p) == (origin == first)
     }
   } by {
     if after.has(p) {
       spec origin = order.origin(axis, p)
-      spec heir = heir_of(before.area_at(origin), axis, order)
-      spec moved = heir.with_line(axis, order.target(heir.line(axis)))
-      prove order.origin(axis, moved) == heir
+      spec future = future_anchor(before.area_at(origin), axis, order)
+      spec moved = future.with_line(axis, order.target(future.line(axis)))
+      prove order.origin(axis, moved) == future
 
-      // No line of the cell comes before the heir's.
+      // No line of the cell comes before that position's.
       prove moved == after.area_at(p).top_left()
     }
   }
