@@ -10,24 +10,24 @@ must only panic explicitly
 part proofs/grouping
 
 import ./geometry { Span }
-import ./permutation { is_order }
+import ./permutation { has_each_index_once }
 
 // Returns the lines in their new order. A line with a lower rank comes first.
 pub fn sorted_lines(ranks: [Int], ties: [Span]) -> List<Size> {
   require 0 < ranks.size and ties.size == ranks.size + 1
   proved require has_seams_at_ends(ties, Span(0, ranks.size))
-  claim result.size == ranks.size and is_order(result)
+  claim result.size == ranks.size and has_each_index_once(result)
   claim keeps_cells_together(result, ties)
 
-  var order: List<Size> = List.filled_by(ranks.size, line => line)
+  var lines: List<Size> = List.filled_by(ranks.size, line => line)
   runs = nested_runs(ties)
   for left, run in reverse runs {
-    invariant every i in 0..left { has_groups_in_place(order, runs[i], ties) }
+    invariant every i in 0..left { has_groups_in_place(lines, runs[i], ties) }
 
-    sort_groups(edit order, run, ranks, ties)
+    sort_groups(edit lines, run, ranks, ties)
   }
 
-  order
+  lines
 }
 
 // Whether an edge is between two groups of a run, or at an end of it. A cell that covers the whole
@@ -113,52 +113,54 @@ fn groups_in(run: Span, ties: [Span]) -> List<Span> {
 }
 
 // Orders the groups of a run by the line that's now first in each.
-fn sort_groups(edit order: List<Size>, run: Span, ranks: [Int], ties: [Span]) {
-  require run.end <= order.size and order.size == ranks.size and ties.size == order.size + 1
-  proved require is_order(order) and keeps_cells_together(order, ties)
-  proved require has_seams_at_ends(ties, run) and has_groups_in_place(order, run, ties)
-  claim order.size == old order.size and is_order(order) and keeps_cells_together(order, ties)
-  claim every edge in 0..=order.size {
-    if not run.crosses(edge) and keeps_sides(old order, edge) { keeps_sides(order, edge) }
+fn sort_groups(edit lines: List<Size>, run: Span, ranks: [Int], ties: [Span]) {
+  require run.end <= lines.size and lines.size == ranks.size and ties.size == lines.size + 1
+  proved require has_each_index_once(lines) and keeps_cells_together(lines, ties)
+  proved require has_seams_at_ends(ties, run) and has_groups_in_place(lines, run, ties)
+  claim lines.size == old lines.size
+    and has_each_index_once(lines)
+    and keeps_cells_together(lines, ties)
+  claim every edge in 0..=lines.size {
+    if not run.crosses(edge) and keeps_sides(old lines, edge) { keeps_sides(lines, edge) }
   }
 
   // Each line takes its group's rank, so a stable sort of the lines keeps the groups whole.
-  line_ranks = group_ranks(order, run, ranks, ties)
-  sources = stable_order(line_ranks)
-  order.replace_range(run.start, run.end, sources.map(i => order[run.start + i]))
+  shared_ranks = ranks_by_group(lines, run, ranks, ties)
+  sources = indexes_by_rank(shared_ranks)
+  lines.replace_range(run.start, run.end, sources.map(i => lines[run.start + i]))
 
-  proof sorting_keeps_cells_together(old order, order, run, ties, line_ranks, sources)
+  proof sorting_keeps_cells_together(old lines, lines, run, ties, shared_ranks, sources)
 }
 
 // For each line of a run, the rank of the line that's now first in its group.
-fn group_ranks(order: [Size], run: Span, ranks: [Int], ties: [Span]) -> List<Int> {
-  require run.end <= order.size and order.size == ranks.size and ties.size == order.size + 1
-  proved require is_order(order)
+fn ranks_by_group(lines: [Size], run: Span, ranks: [Int], ties: [Span]) -> List<Int> {
+  require run.end <= lines.size and lines.size == ranks.size and ties.size == lines.size + 1
+  proved require has_each_index_once(lines)
   claim result.size == run.size() and changes_at_seams(result, run, ties)
 
-  var line_ranks = List<Int>(), rank = 0
+  var shared_ranks = List<Int>(), rank = 0
   for place in run.start..run.end {
-    if is_seam(ties, run, place) { rank = ranks[order[place]] }
-    line_ranks.push(rank)
+    if is_seam(ties, run, place) { rank = ranks[lines[place]] }
+    shared_ranks.push(rank)
   }
 
-  line_ranks
+  shared_ranks
 }
 
 // The indexes of some ranks, from the lowest rank up. This is several times faster than
 // `sorted_indexes`.
-fn stable_order(ranks: [Int]) -> List<Size> {
-  claim is_stable_order(result, ranks)
+fn indexes_by_rank(ranks: [Int]) -> List<Size> {
+  claim are_indexes_by_rank(result, ranks)
 
   var indexes: List<Size> = List.filled_by(ranks.size, i => i)
   indexes.sort_by_int(i => ranks[i])
   indexes
 }
 
-// Whether the lines of any cell that fits these ties are next to each other in an order.
-pub spec fn keeps_cells_together(order: [Size], ties: [Span]) -> Bool {
+// Whether the lines of any cell that fits these ties are next to each other in a list.
+pub spec fn keeps_cells_together(lines: [Size], ties: [Span]) -> Bool {
   every cell: Span {
-    if fits_ties(cell, ties) { is_together(order, cell) }
+    if fits_ties(cell, ties) { is_together(lines, cell) }
   }
 }
 
@@ -167,11 +169,11 @@ pub spec fn fits_ties(cell: Span, ties: [Span]) -> Bool {
   cell.end < ties.size and every edge in cell.start + 1..cell.end { cell.contains(ties[edge]) }
 }
 
-pub spec fn is_together(order: [Size], cell: Span) -> Bool {
-  every c in 0..order.size {
+pub spec fn is_together(lines: [Size], cell: Span) -> Bool {
+  every c in 0..lines.size {
     every b in 0..c {
       every a in 0..b {
-        if cell.has(order[a]) and cell.has(order[c]) { cell.has(order[b]) }
+        if cell.has(lines[a]) and cell.has(lines[c]) { cell.has(lines[b]) }
       }
     }
   }

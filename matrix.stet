@@ -102,23 +102,23 @@ pub fn delete<T: Owned>(edit rows: List<List<T>>, axis: Axis, lines: Span) {
 }
 
 // Puts lines in a new order. The lists are rows.
-pub fn reorder<T: Owned>(edit rows: List<List<T>>, axis: Axis, order: Permutation) {
+pub fn reorder<T: Owned>(edit rows: List<List<T>>, axis: Axis, permutation: Permutation) {
   proved require if axis is :rows {
-    order.lines.end <= rows.size
+    permutation.lines.end <= rows.size
   } else {
-    every row in rows { order.lines.end <= row.size }
+    every row in rows { permutation.lines.end <= row.size }
   }
 
   claim rows.size == old rows.size
   claim every i in 0..rows.size {
-    spec source = (old rows)[if axis is :rows { order.source(i) } else { i }]
+    spec source = (old rows)[if axis is :rows { permutation.source(i) } else { i }]
     rows[i].size == source.size and every j in 0..rows[i].size {
-      identical(rows[i][j], source[if axis is :rows { j } else { order.source(j) }])
+      identical(rows[i][j], source[if axis is :rows { j } else { permutation.source(j) }])
     }
   }
 
   match axis {
-    :rows => order.apply(edit rows)
-    :columns => for edit row in rows { order.apply(edit row) }
+    :rows => permutation.apply(edit rows)
+    :columns => for edit row in rows { permutation.apply(edit row) }
   }
 }

@@ -13,7 +13,7 @@ pub type Permutation {
 
 // `sources` lists the run's lines in their new order, counting from its start.
 pub fn Permutation.new(lines: Span, take sources: List<Size>) -> Permutation {
-  proved require sources.size == lines.size() and is_order(sources)
+  proved require sources.size == lines.size() and has_each_index_once(sources)
   claim result.lines == lines
   claim every place in lines.start..lines.end {
     result.source(place) == lines.start + (old sources)[place - lines.start]
@@ -115,7 +115,7 @@ pub spec fn Permutation.keeps_together(self, span: Span) -> Bool {
 }
 
 // Whether a list has each of its own indexes once.
-pub spec fn is_order(lines: [Size]) -> Bool {
+pub spec fn has_each_index_once(lines: [Size]) -> Bool {
   (every line in lines { line < lines.size }) and lines.all_distinct(line => line)
 }
 
@@ -127,8 +127,9 @@ spec fn are_inverse(a: [Size], b: [Size], from: Size) -> Bool {
 }
 
 // Each line goes to one place, and each place gets one line.
-pub proof fn undoes_itself(order: Permutation, line: Int) {
-  claim order.source(order.target(line)) == line and order.target(order.source(line)) == line
-  claim order.lines.has(order.source(line)) == order.lines.has(line)
-  claim order.lines.has(order.target(line)) == order.lines.has(line)
+pub proof fn undoes_itself(permutation: Permutation, line: Int) {
+  claim permutation.source(permutation.target(line)) == line
+    and permutation.target(permutation.source(line)) == line
+  claim permutation.lines.has(permutation.source(line)) == permutation.lines.has(line)
+  claim permutation.lines.has(permutation.target(line)) == permutation.lines.has(line)
 }

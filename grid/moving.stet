@@ -42,12 +42,12 @@ pub fn Grid.move(edit self, axis: Axis, at: Int, count: Size, before: Int) -> ig
     fail WouldTear { area }
   }
 
-  order = Permutation.rotation(affected, if before < at { at } else { at + count })
+  permutation = Permutation.rotation(affected, if before < at { at } else { at + count })
   prove every place: Int {
-    order.source(place) == source_of_move(place, at, count, before)
+    permutation.source(place) == source_of_move(place, at, count, before)
   }
 
-  @reorder(axis, order)
+  @reorder(axis, permutation)
   if before < at { before } else { before - count }
 }
 

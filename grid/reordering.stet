@@ -3,17 +3,17 @@
 part of mergegrid
 
 // Puts lines in a new order, which has to keep each cell's lines next to each other.
-fn Grid.reorder(edit self, axis: Axis, order: Permutation) {
-  require order.lines.end <= @line_count(axis)
-  proved require @layout.allows(axis, order)
+fn Grid.reorder(edit self, axis: Axis, permutation: Permutation) {
+  require permutation.lines.end <= @line_count(axis)
+  proved require @layout.allows(axis, permutation)
   claim identical(@blank, old @blank)
-  claim @is_reordering_of(old self, axis, place => order.source(place))
+  claim @is_reordering_of(old self, axis, place => permutation.source(place))
 
-  shift_to_future_anchors(edit @contents, @layout, axis, order, @blank)
-  matrix.reorder(edit @contents, axis, order)
-  @layout.reorder(axis, order)
+  shift_to_future_anchors(edit @contents, @layout, axis, permutation, @blank)
+  matrix.reorder(edit @contents, axis, permutation)
+  @layout.reorder(axis, permutation)
 
-  proof future_anchors_become_anchors(old @layout, @layout, axis, order)
+  proof future_anchors_become_anchors(old @layout, @layout, axis, permutation)
 }
 
 // Before lines are reordered, this moves each cell's content to the position that will become its
@@ -22,10 +22,10 @@ fn shift_to_future_anchors<T: Owned + Copy>(
   edit contents: List<List<T>>,
   layout: Layout,
   axis: Axis,
-  order: Permutation,
+  permutation: Permutation,
   blank: T,
 ) {
-  require order.lines.end <= layout.line_count(axis)
+  require permutation.lines.end <= layout.line_count(axis)
   proved require fits(contents, layout)
   proved require every p: Position {
     if layout.has(p) and not layout.is_anchor(p) { identical(contents[p.row][p.column], blank) }
@@ -37,7 +37,7 @@ fn shift_to_future_anchors<T: Owned + Copy>(
       spec first = layout.area_at(p).top_left()
       identical(
         contents[p.row][p.column],
-        if p == future_anchor(layout.area_at(p), axis, order) {
+        if p == future_anchor(layout.area_at(p), axis, permutation) {
           (old contents)[first.row][first.column]
         } else {
           blank
@@ -47,7 +47,7 @@ fn shift_to_future_anchors<T: Owned + Copy>(
   }
 
   bounds = layout.bounds() else return
-  anchors = layout.anchors_in(bounds.with_lines(axis, order.lines))
+  anchors = layout.anchors_in(bounds.with_lines(axis, permutation.lines))
   for done, anchor in anchors {
     invariant fits(contents, layout)
     invariant done == anchors.size or every i in 0..done { anchors[i].is_before(anchors[done]) }
@@ -55,7 +55,7 @@ fn shift_to_future_anchors<T: Owned + Copy>(
       if layout.has(p) {
         spec first = layout.area_at(p).top_left()
         spec holder = if anchors[..done].has(first) {
-          future_anchor(layout.area_at(p), axis, order)
+          future_anchor(layout.area_at(p), axis, permutation)
         } else {
           first
         }
@@ -67,7 +67,7 @@ fn shift_to_future_anchors<T: Owned + Copy>(
       }
     }
 
-    future = future_anchor(layout.area_at(anchor), axis, order)
+    future = future_anchor(layout.area_at(anchor), axis, permutation)
     prove layout.has(future) and layout.area_at(future) == layout.area_at(anchor)
     if future == anchor { continue }
     content = replace(edit contents[anchor.row][anchor.column], blank)
@@ -76,11 +76,11 @@ fn shift_to_future_anchors<T: Owned + Copy>(
 }
 
 // The position of a cell that will become its top left.
-fn future_anchor(area: Area, axis: Axis, order: Permutation) -> Position {
+fn future_anchor(area: Area, axis: Axis, permutation: Permutation) -> Position {
   claim area.has(result)
 
-  if not order.lines.has(area.lines(axis).start) { return area.top_left() }
-  area.top_left().with_line(axis, order.first_of(area.lines(axis)))
+  if not permutation.lines.has(area.lines(axis).start) { return area.top_left() }
+  area.top_left().with_line(axis, permutation.first_of(area.lines(axis)))
 }
 
 // Whether each line is line `source` of another grid of the same size. Every position has brought

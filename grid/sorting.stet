@@ -76,12 +76,13 @@ pub fn Grid.sort<T: Owned + Copy, K: Ordered + Copy, E>(
   spans = @layout.spans_along(axis, run, key_line)
   ranks = ranks_of(@contents_along(axis, spans, key_line).map(key), order)
 
-  new_order = sorted_order(@layout, axis, run, line_ranks(run, spans, ranks))
-  @reorder(axis, new_order)
-  new_order.old_numbers()
+  permutation = permutation_by_rank(@layout, axis, run, spread_over_lines(run, spans, ranks))
+  @reorder(axis, permutation)
+  permutation.old_numbers()
 }
 
-fn sorted_order(layout: Layout, axis: Axis, run: Span, ranks: [Int]) -> Permutation {
+// Puts a run's lines in order of their ranks, as far as the cells that tie them allow.
+fn permutation_by_rank(layout: Layout, axis: Axis, run: Span, ranks: [Int]) -> Permutation {
   require run.end <= layout.line_count(axis) and ranks.size == run.size()
   proved require every p: Position {
     if layout.has(p) { not straddles_run(layout.area_at(p).lines(axis), run) }
@@ -93,9 +94,9 @@ fn sorted_order(layout: Layout, axis: Axis, run: Span, ranks: [Int]) -> Permutat
   prove layout.is_covered_at(axis, run.start, run) and layout.is_covered_at(axis, run.end, run)
   sources = grouping.sorted_lines(ranks, ties)
   spec sorted = sources
-  order = Permutation(run, sources)
+  permutation = Permutation(run, sources)
   prove every p: Position {
-    if layout.has(p) { order.keeps_together(layout.area_at(p).lines(axis)) }
+    if layout.has(p) { permutation.keeps_together(layout.area_at(p).lines(axis)) }
   } by {
     if layout.has(p) {
       spec span = layout.area_at(p).lines(axis)
@@ -108,12 +109,12 @@ fn sorted_order(layout: Layout, axis: Axis, run: Span, ranks: [Int]) -> Permutat
         prove grouping.fits_ties(cell, ties)
         prove grouping.is_together(sorted, cell)
       } else {
-        prove every place: Int { span.has(order.source(place)) == span.has(place) }
+        prove every place: Int { span.has(permutation.source(place)) == span.has(place) }
       }
     }
   }
 
-  order
+  permutation
 }
 
 // For each span, the content of the cell that covers its first line where line `across` crosses it.
@@ -135,7 +136,7 @@ fn Grid.contents_along(self, axis: Axis, spans: [Span], across: Size) -> List<re
 }
 
 // Gives each line of a run the rank of the span that it's in.
-fn line_ranks(run: Span, spans: [Span], span_ranks: [Int]) -> List<Int> {
+fn spread_over_lines(run: Span, spans: [Span], span_ranks: [Int]) -> List<Int> {
   proved require span_ranks.size == spans.size and every span in spans { run.contains(span) }
   claim result.size == run.size()
 

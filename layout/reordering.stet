@@ -3,60 +3,61 @@
 part of layout
 
 // Puts lines in a new order, which has to keep each cell's lines next to each other.
-pub fn Layout.reorder(edit self, axis: Axis, order: Permutation) {
-  require order.lines.end <= @line_count(axis)
-  proved require @allows(axis, order)
-  claim @is_same_size(old self)
-  claim every p: Position {
-    every q: Position {
-      if @has(p) {
-        @area_at(p).has(q) == (old self).area_at(order.origin(axis, p)).has(order.origin(axis, q))
-      }
-    }
-  }
-
-  if axis is :rows { @transpose() }
-  @reorder_columns(order)
-  if axis is :rows { @transpose() }
-}
-
-fn Layout.reorder_columns(edit self, order: Permutation) {
-  require order.lines.end <= @column_count()
-  proved require @allows(:columns, order)
+pub fn Layout.reorder(edit self, axis: Axis, permutation: Permutation) {
+  require permutation.lines.end <= @line_count(axis)
+  proved require @allows(axis, permutation)
   claim @is_same_size(old self)
   claim every p: Position {
     every q: Position {
       if @has(p) {
         @area_at(p).has(q)
-          == (old self).area_at(order.origin(:columns, p)).has(order.origin(:columns, q))
+          == (old self).area_at(permutation.origin(axis, p)).has(permutation.origin(axis, q))
+      }
+    }
+  }
+
+  if axis is :rows { @transpose() }
+  @reorder_columns(permutation)
+  if axis is :rows { @transpose() }
+}
+
+fn Layout.reorder_columns(edit self, permutation: Permutation) {
+  require permutation.lines.end <= @column_count()
+  proved require @allows(:columns, permutation)
+  claim @is_same_size(old self)
+  claim every p: Position {
+    every q: Position {
+      if @has(p) {
+        @area_at(p).has(q) == (old self).area_at(permutation.origin(:columns, p))
+          .has(permutation.origin(:columns, q))
       }
     }
   }
 
   spec before = self
-  proof rows_can_be_reordered(self, order)
+  proof rows_can_be_reordered(self, permutation)
 
-  order.apply(edit @row_spans)
-  for edit row in @column_spans { reorder_spans(edit row, order) }
+  permutation.apply(edit @row_spans)
+  for edit row in @column_spans { reorder_spans(edit row, permutation) }
 
-  proof reordering_tiles(before, order, @column_spans, @row_spans)
+  proof reordering_tiles(before, permutation, @column_spans, @row_spans)
 }
 
-fn reorder_spans(edit line: List<Span>, order: Permutation) {
-  require order.lines.end <= line.size
-  proved require can_reorder(line, order)
-  claim is_reordered(line, old line, order)
+fn reorder_spans(edit line: List<Span>, permutation: Permutation) {
+  require permutation.lines.end <= line.size
+  proved require can_reorder(line, permutation)
+  claim is_reordered(line, old line, permutation)
 
-  Span { start, end } = order.lines
+  Span { start, end } = permutation.lines
 
   // A cell that covers the whole run stays where it is. Any other one is all inside it.
-  if line[start].contains(order.lines) { return }
+  if line[start].contains(permutation.lines) { return }
   old_spans = copy line[start..end]
   var first = start
   while first < end {
     invariant every i in 0..line.size {
       if start <= i < first {
-        follows(line[i], (old line)[order.source(i)], order)
+        follows(line[i], (old line)[permutation.source(i)], permutation)
       } else {
         line[i] == (old line)[i]
       }
@@ -65,14 +66,14 @@ fn reorder_spans(edit line: List<Span>, order: Permutation) {
     // A new cell begins here.
     invariant first == start
       or first == end
-      or not (old line)[order.source(first - 1)].has(order.source(first))
+      or not (old line)[permutation.source(first - 1)].has(permutation.source(first))
 
-    cell = old_spans[order.source(first) - start]
+    cell = old_spans[permutation.source(first) - start]
     var next = first + 1
-    while next < end and cell.has(order.source(next)) { next += 1 }
+    while next < end and cell.has(permutation.source(next)) { next += 1 }
 
     // The order keeps the cell's lines together, so this stretch is all of them.
-    prove follows(Span(first, next), cell, order)
+    prove follows(Span(first, next), cell, permutation)
     line[first..next].fill(Span(first, next))
     first = next
   }
@@ -194,11 +195,11 @@ pub fn Layout.spans_along(self, axis: Axis, run: Span, across: Size) -> List<Spa
 }
 
 // Whether no cell straddles the run, and a new order keeps each one's lines next to each other.
-pub spec fn Layout.allows(self, axis: Axis, order: Permutation) -> Bool {
+pub spec fn Layout.allows(self, axis: Axis, permutation: Permutation) -> Bool {
   every p: Position {
     if @has(p) {
-      not straddles_run(@area_at(p).lines(axis), order.lines)
-        and order.keeps_together(@area_at(p).lines(axis))
+      not straddles_run(@area_at(p).lines(axis), permutation.lines)
+        and permutation.keeps_together(@area_at(p).lines(axis))
     }
   }
 }

@@ -17,14 +17,14 @@ spec fn is_rising(spans: [Span]) -> Bool {
 }
 
 // Whether each line is still on the side of an edge that it began on.
-spec fn keeps_sides(order: [Size], edge: Int) -> Bool {
-  every place, line in order { (place < edge) == (line < edge) }
+spec fn keeps_sides(lines: [Size], edge: Int) -> Bool {
+  every place, line in lines { (place < edge) == (line < edge) }
 }
 
 // Whether each group of a run still has its own lines, in whatever order.
-spec fn has_groups_in_place(order: [Size], run: Span, ties: [Span]) -> Bool {
+spec fn has_groups_in_place(lines: [Size], run: Span, ties: [Span]) -> Bool {
   run.end < ties.size and every edge in run.start..=run.end {
-    if ties[edge].contains(run) { keeps_sides(order, edge) }
+    if ties[edge].contains(run) { keeps_sides(lines, edge) }
   }
 }
 
@@ -35,7 +35,8 @@ spec fn changes_at_seams(ranks: [Int], run: Span, ties: [Span]) -> Bool {
   }
 }
 
-spec fn is_stable_order(indexes: [Size], ranks: [Int]) -> Bool {
+// Whether these are the indexes of some ranks, from the lowest rank up, with equal ones in turn.
+spec fn are_indexes_by_rank(indexes: [Size], ranks: [Int]) -> Bool {
   indexes.size == ranks.size
     and (every index in indexes { index < ranks.size })
     and every j in 0..indexes.size {
@@ -75,7 +76,7 @@ proof fn sorting_keeps_cells_together(
   ranks: [Int],
   sources: [Size],
 ) {
-  require is_rearranged(before, after, run, sources) and is_stable_order(sources, ranks)
+  require is_rearranged(before, after, run, sources) and are_indexes_by_rank(sources, ranks)
   require changes_at_seams(ranks, run, ties)
   require has_seams_at_ends(ties, run) and has_groups_in_place(before, run, ties)
   require keeps_cells_together(before, ties)
@@ -104,7 +105,7 @@ proof fn inner_cell_stays_together(
   sources: [Size],
   cell: Span,
 ) {
-  require is_rearranged(before, after, run, sources) and is_stable_order(sources, ranks)
+  require is_rearranged(before, after, run, sources) and are_indexes_by_rank(sources, ranks)
   require changes_at_seams(ranks, run, ties) and has_groups_in_place(before, run, ties)
   require every place, line in after { run.has(place) == run.has(line) }
   require run.contains(cell) and crosses_no_seam(cell, run, ties) and is_together(before, cell)

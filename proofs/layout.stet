@@ -214,31 +214,31 @@ proof fn crop_tiles(layout: Layout, area: Area) {
 }
 
 // Whether `span` has exactly the places that the lines of `before` went to.
-spec fn follows(span: Span, before: Span, order: Permutation) -> Bool {
-  every place: Int { span.has(place) == before.has(order.source(place)) }
+spec fn follows(span: Span, before: Span, permutation: Permutation) -> Bool {
+  every place: Int { span.has(place) == before.has(permutation.source(place)) }
 }
 
-spec fn can_reorder(line: [Span], order: Permutation) -> Bool {
+spec fn can_reorder(line: [Span], permutation: Permutation) -> Bool {
   is_partition(line) and every span in line {
-    not straddles_run(span, order.lines) and order.keeps_together(span)
+    not straddles_run(span, permutation.lines) and permutation.keeps_together(span)
   }
 }
 
-spec fn is_reordered(line: [Span], before: [Span], order: Permutation) -> Bool {
+spec fn is_reordered(line: [Span], before: [Span], permutation: Permutation) -> Bool {
   line.size == before.size
-    and order.lines.end <= line.size
-    and every i in 0..line.size { follows(line[i], before[order.source(i)], order) }
+    and permutation.lines.end <= line.size
+    and every i in 0..line.size { follows(line[i], before[permutation.source(i)], permutation) }
 }
 
-proof fn rows_can_be_reordered(layout: Layout, order: Permutation) {
-  require layout.allows(:columns, order)
-  claim every row in layout.column_spans { can_reorder(row, order) }
+proof fn rows_can_be_reordered(layout: Layout, permutation: Permutation) {
+  require layout.allows(:columns, permutation)
+  claim every row in layout.column_spans { can_reorder(row, permutation) }
 
   rows_are_partitions(layout)
   prove every row in 0..layout.row_count() {
     every column in 0..layout.column_count() {
-      not straddles_run(layout.column_spans[row][column], order.lines)
-        and order.keeps_together(layout.column_spans[row][column])
+      not straddles_run(layout.column_spans[row][column], permutation.lines)
+        and permutation.keeps_together(layout.column_spans[row][column])
     }
   } by {
     prove layout.area_at(Position(row, column)).columns == layout.column_spans[row][column]
@@ -251,25 +251,25 @@ spec fn area_in(column_spans: [List<Span>], row_spans: [List<Span>], p: Position
 
 proof fn reordering_tiles(
   before: Layout,
-  order: Permutation,
+  permutation: Permutation,
   column_spans: [List<Span>],
   row_spans: [List<Span>],
 ) {
   require column_spans.size == before.row_count() and row_spans.size == before.column_count()
-  require order.lines.end <= before.column_count()
+  require permutation.lines.end <= before.column_count()
   require every row in 0..column_spans.size {
-    is_reordered(column_spans[row], before.column_spans[row], order)
+    is_reordered(column_spans[row], before.column_spans[row], permutation)
   }
 
   require every column in 0..row_spans.size {
-    row_spans[column] == before.row_spans[order.source(column)]
+    row_spans[column] == before.row_spans[permutation.source(column)]
   }
 
   claim every p: Position {
     every q: Position {
       if before.has(p) {
         area_in(column_spans, row_spans, p).has(q)
-          == before.area_at(order.origin(:columns, p)).has(order.origin(:columns, q))
+          == before.area_at(permutation.origin(:columns, p)).has(permutation.origin(:columns, q))
       }
     }
   }
@@ -281,9 +281,9 @@ proof fn reordering_tiles(
     }
   } by {
     if before.has(p) {
-      is_covered(before, order.origin(:columns, p))
+      is_covered(before, permutation.origin(:columns, p))
       spec last = column_spans[p.row][p.column].end - 1
-      prove before.area_at(order.origin(:columns, p)).columns.has(order.source(last))
+      prove before.area_at(permutation.origin(:columns, p)).columns.has(permutation.source(last))
     }
   }
 
@@ -298,14 +298,14 @@ proof fn reordering_tiles(
       follows_once(
         column_spans[p.row][p.column],
         column_spans[q.row][q.column],
-        before.area_at(order.origin(:columns, p)).columns,
-        order,
+        before.area_at(permutation.origin(:columns, p)).columns,
+        permutation,
       )
     }
   }
 }
 
-proof fn follows_once(a: Span, b: Span, before: Span, order: Permutation) {
-  require follows(a, before, order) and follows(b, before, order)
+proof fn follows_once(a: Span, b: Span, before: Span, permutation: Permutation) {
+  require follows(a, before, permutation) and follows(b, before, permutation)
   claim a == b
 }

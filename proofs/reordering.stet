@@ -69,34 +69,35 @@ proof fn future_anchors_become_anchors(
   before: Layout,
   after: Layout,
   axis: Axis,
-  order: Permutation,
+  permutation: Permutation,
 ) {
-  require order.lines.end <= before.line_count(axis) and after.is_same_size(before)
-  require before.allows(axis, order)
+  require permutation.lines.end <= before.line_count(axis) and after.is_same_size(before)
+  require before.allows(axis, permutation)
   require every p: Position {
     every q: Position {
       if after.has(p) {
-        after.area_at(p).has(q) == before.area_at(order.origin(axis, p)).has(order.origin(axis, q))
+        after.area_at(p).has(q)
+          == before.area_at(permutation.origin(axis, p)).has(permutation.origin(axis, q))
       }
     }
   }
 
   claim every p: Position {
     if after.has(p) {
-      spec origin = order.origin(axis, p)
-      spec first = order.origin(axis, after.area_at(p).top_left())
+      spec origin = permutation.origin(axis, p)
+      spec first = permutation.origin(axis, after.area_at(p).top_left())
       before.has(origin)
         and before.has(first)
         and before.area_at(first) == before.area_at(origin)
-        and first == future_anchor(before.area_at(origin), axis, order)
+        and first == future_anchor(before.area_at(origin), axis, permutation)
         and after.is_anchor(p) == (origin == first)
     }
   } by {
     if after.has(p) {
-      spec origin = order.origin(axis, p)
-      spec future = future_anchor(before.area_at(origin), axis, order)
-      spec moved = future.with_line(axis, order.target(future.line(axis)))
-      prove order.origin(axis, moved) == future
+      spec origin = permutation.origin(axis, p)
+      spec future = future_anchor(before.area_at(origin), axis, permutation)
+      spec moved = future.with_line(axis, permutation.target(future.line(axis)))
+      prove permutation.origin(axis, moved) == future
 
       // No line of the cell comes before that position's.
       prove moved == after.area_at(p).top_left()
