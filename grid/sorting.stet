@@ -73,10 +73,10 @@ pub fn Grid.sort<T: Owned + Copy, K: Ordered + Copy, E>(
     fail WouldTear { area }
   }
 
-  spans = @layout.spans_along(axis, run, key_line)
-  ranks = ranks_of(@contents_along(axis, spans, key_line).map(key), order)
+  (starts, contents) = @key_cells(axis, run, key_line)
+  ranks = ranks_of(contents.map(key), order)
 
-  permutation = permutation_by_rank(@layout, axis, run, spread_over_lines(run, spans, ranks))
+  permutation = permutation_by_rank(@layout, axis, run, spread_over_lines(run, starts, ranks))
   @reorder(axis, permutation)
   permutation.old_numbers()
 }
@@ -117,32 +117,39 @@ fn permutation_by_rank(layout: Layout, axis: Axis, run: Span, ranks: [Int]) -> P
   permutation
 }
 
-// For each span, the content of the cell that covers its first line where line `across` crosses it.
-fn Grid.contents_along(self, axis: Axis, spans: [Span], across: Size) -> List<read T> {
-  require across < @line_count(axis.other())
-  require spans.all(span => span.end <= @line_count(axis))
-  claim result.size == spans.size and every i, content in result {
-    identical(content, @content(Position.along(axis, spans[i].start, across)))
-  }
+// Finds the cells that cover the key line within a run, once each and in order. Returns the first
+// line that each has in the run, and their contents. A list of `Cell`s would make a long sort
+// slower.
+fn Grid.key_cells(self, axis: Axis, run: Span, key_line: Size) -> (List<Size>, List<read T>) {
+  require run.end <= @line_count(axis) and key_line < @line_count(axis.other())
+  claim @are_key_cells(result.0, result.1, axis, key_line, run.start, run.end)
 
-  var contents = List<read T>()
-  for span in spans {
+  var starts = List<Size>(), contents = List<read T>(), next = run.start
+  for line in run.start..run.end {
+    invariant line <= next <= run.end
+    invariant @are_key_cells(starts, contents, axis, key_line, run.start, next)
+
+    if line < next { continue }
+
     // An index that only `sort` reaches can't be proved to be in range, so this uses `cell_at`.
-    cell = @cell_at(Position.along(axis, span.start, across)) else never
+    cell = @cell_at(Position.along(axis, line, key_line)) else never
+    next = min(cell.area.lines(axis).end, run.end)
+    starts.push(line)
     contents.push(cell.content)
   }
 
-  contents
+  (starts, contents)
 }
 
-// Gives each line of a run the rank of the span that it's in.
-fn spread_over_lines(run: Span, spans: [Span], span_ranks: [Int]) -> List<Int> {
-  proved require span_ranks.size == spans.size and every span in spans { run.contains(span) }
+// Gives each line of a run the rank of its key cell, which goes on until the next one starts.
+fn spread_over_lines(run: Span, starts: [Size], cell_ranks: [Int]) -> List<Int> {
+  proved require cell_ranks.size == starts.size and every start in starts { run.has(start) }
   claim result.size == run.size()
 
   var ranks = List.filled(run.size(), 0)
-  for i, span in spans {
-    for line in span.start..span.end { ranks[line - run.start] = span_ranks[i] }
+  for i, start in starts {
+    end = starts.get(i + 1) else run.end
+    for line in start..end { ranks[line - run.start] = cell_ranks[i] }
   }
 
   ranks
@@ -168,4 +175,26 @@ fn ranks_of<K: Ordered + Copy>(take keys: List<K?>, order: SortOrder) -> List<In
   }
 
   ranks
+}
+
+// Whether each content is the key line's at its start, and no cell of the key line is left out from
+// line `from` up to line `to`.
+spec fn Grid.are_key_cells(
+  self,
+  starts: [Size],
+  contents: [read T],
+  axis: Axis,
+  key_line: Int,
+  from: Int,
+  to: Int,
+) -> Bool {
+  contents.size == starts.size
+    and (every i, start in starts {
+      from <= start < to and identical(contents[i], @content(Position.along(axis, start, key_line)))
+    })
+    and every line in from..to {
+      any start in starts {
+        @area(Position.along(axis, start, key_line)) == @area(Position.along(axis, line, key_line))
+      }
+    }
 }

@@ -164,36 +164,6 @@ pub fn Layout.ties_in(self, axis: Axis, run: Span) -> List<Span> {
   })
 }
 
-// Divides a run into the lines of each cell that covers it where line `across` crosses it, in
-// order.
-pub fn Layout.spans_along(self, axis: Axis, run: Span, across: Size) -> List<Span> {
-  require run.end <= @line_count(axis) and across < @line_count(axis.other())
-  claim result.all(span => run.contains(span))
-  claim every line in run.start..run.end {
-    any span in result {
-      @area_at(Position.along(axis, span.start, across))
-        == @area_at(Position.along(axis, line, across))
-    }
-  }
-
-  var spans = List<Span>(), next = run.start
-  for line in run.start..run.end {
-    invariant line <= next <= run.end
-    invariant every done in run.start..next {
-      any span in spans {
-        @area_at(Position.along(axis, span.start, across))
-          == @area_at(Position.along(axis, done, across))
-      }
-    }
-
-    if line < next { continue }
-    next = min(@area_at(Position.along(axis, line, across)).lines(axis).end, run.end)
-    spans.push(Span(line, next))
-  }
-
-  spans
-}
-
 // Whether no cell straddles the run, and a new order keeps each one's lines next to each other.
 pub spec fn Layout.allows(self, axis: Axis, permutation: Permutation) -> Bool {
   every p: Position {
