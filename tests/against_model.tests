@@ -5,7 +5,7 @@ import mergegrid {
   WouldTear,
 }
 import random
-import ./model { Rect, Listed, Model, Tile, from_rows, numbers, single }
+import ./model { Rect, Listed, Model, Outcome, Tile, from_rows, single }
 
 // The numbers reach just outside the grid, so that some edits are refused.
 fn any_position(edit rng: random.Rng, model: Model) -> Position {
@@ -21,15 +21,18 @@ fn tiles_of(cells: [Cell<Text>]) -> List<Tile> {
   cells.map(cell => Tile { rect: rect_of(cell.area), text: cell.content })
 }
 
-type Edit =
-  | set
-  | merge
-  | split
-  | insert_rows
-  | insert_columns
-  | delete_rows
-  | delete_columns
-  | paste
+type Edit = set | merge | split | insert(Axis) | delete(Axis) | paste
+
+const edits: List<Edit> = [
+  :set,
+  :merge,
+  :split,
+  :insert(:rows),
+  :insert(:columns),
+  :delete(:rows),
+  :delete(:columns),
+  :paste,
+]
 
 fn edit_both(edit grid: Grid<Text>, edit model: Model, edit rng: random.Rng, kind: Edit) {
   at = any_position(edit rng, model)
@@ -53,25 +56,13 @@ fn edit_both(edit grid: Grid<Text>, edit model: Model, edit rng: random.Rng, kin
         is_accepted = model.split(row, column)
         grid.split(at)
       }
-      :insert_rows => {
-        is_accepted = model.insert_rows(row, count)
-        grid.insert(:rows, row, count)
+      :insert(axis) => {
+        is_accepted = model.insert(axis, at.line(axis), count)
+        grid.insert(axis, at.line(axis), count)
       }
-      :insert_columns => {
-        model.transpose()
-        is_accepted = model.insert_rows(column, count)
-        model.transpose()
-        grid.insert(:columns, column, count)
-      }
-      :delete_rows => {
-        is_accepted = model.delete_rows(row, count)
-        grid.delete(:rows, row, count)
-      }
-      :delete_columns => {
-        model.transpose()
-        is_accepted = model.delete_rows(column, count)
-        model.transpose()
-        grid.delete(:columns, column, count)
+      :delete(axis) => {
+        is_accepted = model.delete(axis, at.line(axis), count)
+        grid.delete(axis, at.line(axis), count)
       }
       :paste => {
         var (source, source_model) = numbered(rng.below(4), rng.below(4), "p")
@@ -108,6 +99,12 @@ fn expect_same(grid: Grid<Text>, model: Model) {
     expect grid.next_cell(corner) == corners.get(i + 1)
     expect grid.previous_cell(corner) == corners.get(i - 1)
   }
+
+  // This also shows that no content is left behind a merged cell, where only `==` or a split would
+  // see it.
+  if model.height > 0 {
+    expect Grid<Text>.from_rows(grid.to_rows(), ".") == (grid, [])
+  }
 }
 
 // A grid whose cells all have different contents.
@@ -128,13 +125,9 @@ test "a grid agrees with a plain list of rectangles" (seed: u64) {
   var (grid, model) = numbered(rng.below(7), rng.below(7), "g")
   for _ in 0..60 {
     // Most other edits undo merges, so half of the edits are merges.
-    kind = if rng.below(2) == 0 { Edit.merge } else { Edit.all[rng.below(Edit.all.size)] }
+    kind = if rng.below(2) == 0 { Edit.merge } else { edits[rng.below(edits.size)] }
     edit_both(edit grid, edit model, edit rng, kind)
     expect_same(grid, model)
-
-    if model.height > 0 {
-      expect Grid<Text>.from_rows(grid.to_rows(), ".") == (grid, [])
-    }
 
     from = any_position(edit rng, model)
     to = any_position(edit rng, model)
@@ -179,13 +172,13 @@ test "a selection is merged across, or refused, as it is in the model" (axis: Ax
       continue
     }
 
-    expect torn == model.tying_in(rect, axis is :rows).first()
+    expect torn == model.blocker_in(rect, axis)
     if torn is not none {
       expect asked.is_empty() and merged == grid
       continue
     }
 
-    slices = model.slices_of(rect, axis is :rows)
+    slices = model.slices_of(rect, axis)
     joined = slices.map(slice => model.texts_in(slice)).filter(texts => texts.size > 1)
     if 1 <= refused_call <= joined.size {
       expect areas is none and asked == joined[..refused_call] and merged == grid
@@ -207,8 +200,7 @@ test "a selection is merged across, or refused, as it is in the model" (axis: Ax
   }
 }
 
-// A table with cells of any size, which are mostly long along one axis. Its model is transposed if
-// that's :columns, so that the model only has to reorder rows.
+// A table with cells of any size, which are mostly long along one axis.
 fn merged_along(axis: Axis, max_lines: Int, edit rng: random.Rng) -> (Grid<Text>, Model) {
   length = rng.below(max_lines + 1)
   width = rng.below(6)
@@ -227,25 +219,7 @@ fn merged_along(axis: Axis, max_lines: Int, edit rng: random.Rng) -> (Grid<Text>
     _ = model.merge(single(from.row, from.column), single(to.row, to.column))
   }
 
-  turn(edit model, axis)
   (grid, model)
-}
-
-fn turn(edit model: Model, axis: Axis) {
-  if axis is :columns { model.transpose() }
-}
-
-type Outcome = done(List<Int>) | outside | torn(Rect)
-
-// The refusal that names the first of some tiles of a turned model, in the grid's reading order.
-fn first_torn(rects: [Rect], axis: Axis) -> Outcome? {
-  turned = rects.map(rect => if axis is :rows {
-    rect
-  } else {
-    Rect { top: rect.left, left: rect.top, bottom: rect.right, right: rect.bottom }
-  })
-
-  :torn(try turned.min_by(rect => (rect.top, rect.left)))
 }
 
 fn outcome_of(change: fn() -> List<Int> fails OutOfBounds | WouldTear) -> Outcome {
@@ -257,35 +231,19 @@ fn outcome_of(change: fn() -> List<Int> fails OutOfBounds | WouldTear) -> Outcom
   }
 }
 
-// Also checks that no content is left behind a merged cell, where only `==` or a split would see
-// it.
-fn expect_same_turned(grid: Grid<Text>, take model: Model, axis: Axis) {
-  turn(edit model, axis)
-  expect_same(grid, model)
-  if model.height > 0 {
-    expect Grid<Text>.from_rows(grid.to_rows(), ".") == (grid, [])
-  }
-}
-
-fn move_rows(edit model: Model, axis: Axis, at: Int, count: Int, before: Int) -> Outcome {
-  order = model.order_after_move(at, count, before) else return :outside
-  if first_torn(model.torn_by(order), axis) is some(refusal) { return refusal }
-  model.reorder_rows(order)
-  :done([if count == 0 { at } else { order.find(at) else panic("a row was lost") }])
-}
-
 test "a run goes to each place, or is refused, as it is in the model" (axis: Axis, seed: u64) {
   var rng = random.new(seed)
   (grid, model) = merged_along(axis, 8, edit rng)
+  length = model.line_count(axis)
   for _ in 0..6 {
-    at = rng.below(model.height + 2) - 1
+    at = rng.below(length + 2) - 1
     count = rng.below(4)
     var places = List<Int>()
-    for before in -1..=model.height + 1 {
+    for before in -1..=length + 1 {
       var moved = copy grid, moved_model = copy model
-      expected = move_rows(edit moved_model, axis, at, count, before)
+      expected = moved_model.move(axis, at, count, before)
       expect outcome_of(() => [moved.move(axis, at, count, before)]) == expected
-      expect_same_turned(moved, moved_model, axis)
+      expect_same(moved, moved_model)
       if expected is :done(_) { places.push(before) }
     }
 
@@ -303,7 +261,7 @@ fn key_of(text: Str, salt: Int) -> Int? {
 }
 
 // A table whose cells are nested several deep, which random merges seldom are. The cells of each
-// line across it divide those of the one before. Its model is turned, as for `merged_along`.
+// line across it divide those of the one before.
 fn nested_along(axis: Axis, edit rng: random.Rng) -> (Grid<Text>, Model) {
   length = 16
   size = Position.along(axis, length, 6)
@@ -320,7 +278,6 @@ fn nested_along(axis: Axis, edit rng: random.Rng) -> (Grid<Text>, Model) {
     }
   }
 
-  turn(edit model, axis)
   (grid, model)
 }
 
@@ -332,11 +289,13 @@ test "a run is sorted, or refused, as it is in the model" (axis: Axis, is_nested
     merged_along(axis, 14, edit rng)
   }
 
+  length = model.line_count(axis)
+  width = model.line_count(axis.other())
   for salt in 0..12 {
     is_whole = rng.below(2) == 0
-    at = if is_whole { 0 } else { rng.below(model.height + 2) - 1 }
-    count = if is_whole { model.height } else { rng.below(model.height + 1) }
-    key_line = rng.below(model.width + 2) - 1
+    at = if is_whole { 0 } else { rng.below(length + 2) - 1 }
+    count = if is_whole { length } else { rng.below(length + 1) }
+    key_line = rng.below(width + 2) - 1
     order = SortOrder.all[rng.below(2)]
     var asked = List<Text>()
     outcome = outcome_of(() => {
@@ -348,24 +307,10 @@ test "a run is sorted, or refused, as it is in the model" (axis: Axis, is_nested
         .map(line => Int(line))
     })
 
-    if at < 0 or at + count > model.height or key_line < 0 or key_line >= model.width {
-      expect outcome == :outside and asked.is_empty()
-    } else if first_torn(model.cut_by(at, at + count), axis) is some(refusal) {
-      expect outcome == refusal and asked.is_empty()
-    } else {
-      texts = numbers(0, model.height).map(row => {
-        (model.tile_at(row, key_line) else panic("a position isn't covered")).text
-      })
-
-      keys = texts.map(text => key_of(text, salt))
-      rows = model.sorted_rows(at, at + count, keys, order is :descending)
-      key_rect = Rect { top: at, left: key_line, bottom: at + count, right: key_line + 1 }
-      key_tiles = model.tiles.filter(tile => count > 0 and tile.rect.overlaps(key_rect))
-      expect outcome == :done(rows) and asked == key_tiles.map(tile => tile.text)
-      model.reorder_rows(numbers(0, at) + rows + numbers(at + count, model.height))
-    }
-
-    expect_same_turned(grid, model, axis)
+    is_descending = order is :descending
+    expect (outcome, asked)
+      == model.sort(axis, at, count, key_line, is_descending, text => key_of(text, salt))
+    expect_same(grid, model)
   }
 }
 

@@ -1,5 +1,9 @@
 // A slow, plain table to compare the package with. It's only a list of rectangles, and it calls
-// nothing of the package's.
+// nothing of the package's, though it borrows some plain types.
+//
+// Whatever takes an axis is written for rows, and handles columns by working on a turned copy.
+
+import mergegrid { Axis }
 
 // The bottom row and the right column are just outside it.
 pub data Rect { top: Int, left: Int, bottom: Int, right: Int }
@@ -14,6 +18,20 @@ pub fn Rect.contains(self, other: Rect) -> Bool {
 
 pub fn Rect.overlaps(self, other: Rect) -> Bool {
   @top < other.bottom and other.top < @bottom and @left < other.right and other.left < @right
+}
+
+// The same rectangle, with the lines of this axis as its rows. Turning it again undoes that.
+fn Rect.turned(self, axis: Axis) -> Rect {
+  if axis is :rows {
+    self
+  } else {
+    Rect { top: @left, left: @top, bottom: @right, right: @bottom }
+  }
+}
+
+// The first of a turned table's rectangles, in the reading order of the table that it came from.
+fn first_unturned(rects: [Rect], axis: Axis) -> Rect? {
+  rects.map(rect => rect.turned(axis)).min_by(rect => (rect.top, rect.left))
 }
 
 pub data Tile { rect: Rect, text: Text }
@@ -62,17 +80,18 @@ pub fn Model.select(self, a: Rect, b: Rect) -> Rect? {
   uncut.min_by(rect => (rect.bottom - rect.top) * (rect.right - rect.left))
 }
 
-pub fn Model.transpose(edit self) {
-  swap(edit @height, edit @width)
-  for edit tile in @tiles {
-    Rect { top, left, bottom, right } = tile.rect
-    tile.rect = Rect { top: left, left: top, bottom: right, right: bottom }
-  }
-
-  @tidy()
+// The same table, with the lines of this axis as its rows. Turning it again undoes that.
+fn Model.turned(self, axis: Axis) -> Model {
+  size = Rect { top: 0, left: 0, bottom: @height, right: @width }.turned(axis)
+  tiles = @tiles.map(tile => Tile { rect: tile.rect.turned(axis), text: tile.text })
+  var model = Model { height: size.bottom, width: size.right, tiles }
+  model.tidy()
+  model
 }
 
-// Each edit returns false if it's refused.
+pub fn Model.line_count(self, axis: Axis) -> Int { @turned(axis).height }
+
+// An edit that returns a Bool returns false if it's refused.
 
 pub fn Model.set(edit self, row: Int, column: Int, text: Str) -> Bool {
   edit tile = @tiles.first_where(each => each.rect.contains(single(row, column))) else return false
@@ -98,31 +117,27 @@ pub fn Model.join(edit self, rect: Rect) {
   @tidy()
 }
 
-// The tiles in a rectangle that have several rows and are narrower than it, or that have several
-// columns and are shorter.
-pub fn Model.tying_in(self, rect: Rect, is_by_rows: Bool) -> List<Rect> {
-  @tiles.map(tile => tile.rect).filter(inner => {
-    rect.contains(inner)
-      and if is_by_rows {
-        inner.bottom - inner.top > 1 and inner.right - inner.left < rect.right - rect.left
-      } else {
-        inner.right - inner.left > 1 and inner.bottom - inner.top < rect.bottom - rect.top
-      }
+// The first tile in a rectangle that has several of its lines, and only part of each.
+pub fn Model.blocker_in(self, rect: Rect, axis: Axis) -> Rect? {
+  outer = rect.turned(axis)
+  blockers = @turned(axis).tiles.map(tile => tile.rect).filter(inner => {
+    outer.contains(inner)
+      and inner.bottom - inner.top > 1
+      and inner.right - inner.left < outer.right - outer.left
   })
+
+  first_unturned(blockers, axis)
 }
 
-// Cuts a rectangle between each two rows, or each two columns, wherever no tile is in the way.
-pub fn Model.slices_of(self, rect: Rect, is_by_rows: Bool) -> List<Rect> {
-  var slices = List<Rect>(), rest = rect
-  for edge in 0..=max(@height, @width) {
-    slice = if is_by_rows { Rect { ..rest, bottom: edge } } else { Rect { ..rest, right: edge } }
-    if slice.top >= slice.bottom or slice.left >= slice.right or not rect.contains(slice) {
-      continue
-    }
-
-    if @tiles.any(tile => slice.overlaps(tile.rect) and not slice.contains(tile.rect)) { continue }
-    slices.push(slice)
-    rest = if is_by_rows { Rect { ..rest, top: edge } } else { Rect { ..rest, left: edge } }
+// Cuts a rectangle between each two lines, wherever no tile is in the way.
+pub fn Model.slices_of(self, rect: Rect, axis: Axis) -> List<Rect> {
+  tiles = @turned(axis).tiles
+  var slices = List<Rect>(), rest = rect.turned(axis)
+  for edge in rest.top + 1..=rest.bottom {
+    slice = Rect { ..rest, bottom: edge }
+    if tiles.any(tile => slice.overlaps(tile.rect) and not slice.contains(tile.rect)) { continue }
+    slices.push(slice.turned(axis))
+    rest.top = edge
   }
 
   slices
@@ -135,34 +150,78 @@ pub fn Model.split(edit self, row: Int, column: Int) -> Bool {
   true
 }
 
-pub fn Model.insert_rows(edit self, at: Int, count: Int) -> Bool {
-  if at < 0 or at > @height { return false }
+pub fn Model.insert(edit self, axis: Axis, at: Int, count: Int) -> Bool {
+  var turned = @turned(axis)
+  if at < 0 or at > turned.height { return false }
   for _ in 0..count {
-    @height += 1
-    for edit tile in @tiles {
+    turned.height += 1
+    for edit tile in turned.tiles {
       if tile.rect.top >= at { tile.rect.top += 1 }
       if tile.rect.bottom - 1 >= at { tile.rect.bottom += 1 }
     }
   }
 
-  @tidy()
+  self = turned.turned(axis)
   true
 }
 
-pub fn Model.delete_rows(edit self, at: Int, count: Int) -> Bool {
-  if at < 0 or at + count > @height { return false }
+pub fn Model.delete(edit self, axis: Axis, at: Int, count: Int) -> Bool {
+  var turned = @turned(axis)
+  if at < 0 or at + count > turned.height { return false }
   for _ in 0..count {
-    @height -= 1
-    for edit tile in @tiles {
+    turned.height -= 1
+    for edit tile in turned.tiles {
       if tile.rect.top > at { tile.rect.top -= 1 }
       if tile.rect.bottom > at { tile.rect.bottom -= 1 }
     }
 
-    @tiles.retain(tile => tile.rect.top < tile.rect.bottom)
+    turned.tiles.retain(tile => tile.rect.top < tile.rect.bottom)
   }
 
-  @tidy()
+  self = turned.turned(axis)
   true
+}
+
+// How a move or a sort ends.
+pub type Outcome = done(List<Int>) | outside | torn(Rect)
+
+// If it's done, it gives the new number of the run's first line.
+pub fn Model.move(edit self, axis: Axis, at: Int, count: Int, before: Int) -> Outcome {
+  var turned = @turned(axis)
+  rows = turned.rows_after_move(at, count, before) else return :outside
+  if first_unturned(turned.scattered_by(rows), axis) is some(rect) { return :torn(rect) }
+  turned.reorder_rows(rows)
+  self = turned.turned(axis)
+  :done([if count == 0 { at } else { rows.find(at) else panic("a row was lost") }])
+}
+
+// If it's done, it gives the run's old numbers, and the texts that keys should be made from.
+pub fn Model.sort(
+  edit self,
+  axis: Axis,
+  at: Int,
+  count: Int,
+  key_line: Int,
+  is_descending: Bool,
+  key: fn(Text) -> Int?,
+) -> (Outcome, List<Text>) {
+  var turned = @turned(axis)
+  end = at + count
+  if at < 0 or end > turned.height or key_line < 0 or key_line >= turned.width {
+    return (:outside, [])
+  }
+
+  if first_unturned(turned.straddling(at, end), axis) is some(rect) { return (:torn(rect), []) }
+  keys = numbers(0, turned.height).map(row => {
+    key((turned.tile_at(row, key_line) else panic("a position isn't covered")).text)
+  })
+
+  key_rect = Rect { top: at, left: key_line, bottom: end, right: key_line + 1 }
+  key_tiles = turned.tiles.filter(tile => count > 0 and tile.rect.overlaps(key_rect))
+  rows = turned.sorted_rows(at, end, keys, is_descending)
+  turned.reorder_rows(numbers(0, at) + rows + numbers(end, turned.height))
+  self = turned.turned(axis)
+  (:done(rows), key_tiles.map(tile => tile.text))
 }
 
 // The places that a tile's rows go to, in rising order, if `order` lists the rows' old numbers.
@@ -170,10 +229,10 @@ fn places_of(tile: Tile, order: [Int]) -> List<Int> {
   numbers(0, order.size).filter(place => tile.rect.top <= order[place] < tile.rect.bottom)
 }
 
-pub fn numbers(from: Int, to: Int) -> List<Int> { List.filled_by(to - from, i => from + i) }
+fn numbers(from: Int, to: Int) -> List<Int> { List.filled_by(to - from, i => from + i) }
 
 // The tiles whose rows wouldn't be next to each other in a new order.
-pub fn Model.torn_by(self, order: [Int]) -> List<Rect> {
+fn Model.scattered_by(self, order: [Int]) -> List<Rect> {
   @tiles
     .filter(tile => {
       places = places_of(tile, order)
@@ -182,7 +241,7 @@ pub fn Model.torn_by(self, order: [Int]) -> List<Rect> {
     .map(tile => tile.rect)
 }
 
-pub fn Model.reorder_rows(edit self, order: [Int]) {
+fn Model.reorder_rows(edit self, order: [Int]) {
   for edit tile in @tiles {
     places = places_of(tile, order)
     tile.rect = Rect { ..tile.rect, top: places[0], bottom: places[0] + places.size }
@@ -192,14 +251,14 @@ pub fn Model.reorder_rows(edit self, order: [Int]) {
 }
 
 // The rows' old numbers in the order that a move would leave them, or none if it's outside.
-pub fn Model.order_after_move(self, at: Int, count: Int, before: Int) -> List<Int>? {
+fn Model.rows_after_move(self, at: Int, count: Int, before: Int) -> List<Int>? {
   if at < 0 or at + count > @height or before < 0 or before > @height { return none }
   others = numbers(0, at) + numbers(at + count, @height)
   others.filter(row => row < before) + numbers(at, at + count) + others.filter(row => row >= before)
 }
 
 // The tiles that are partly inside a run of rows and partly outside, and don't cover all of it.
-pub fn Model.cut_by(self, top: Int, bottom: Int) -> List<Rect> {
+fn Model.straddling(self, top: Int, bottom: Int) -> List<Rect> {
   @tiles.map(tile => tile.rect).filter(rect => {
     inside = numbers(top, bottom).count(row => rect.top <= row < rect.bottom)
     0 < inside < rect.bottom - rect.top and inside < bottom - top
@@ -207,13 +266,7 @@ pub fn Model.cut_by(self, top: Int, bottom: Int) -> List<Rect> {
 }
 
 // The old numbers of a run's rows, once they're sorted. `keys` has one for each row of the table.
-pub fn Model.sorted_rows(
-  self,
-  top: Int,
-  bottom: Int,
-  keys: [Int?],
-  is_descending: Bool,
-) -> List<Int> {
+fn Model.sorted_rows(self, top: Int, bottom: Int, keys: [Int?], is_descending: Bool) -> List<Int> {
   tying =
     @tiles.map(tile => tile.rect).filter(rect => not (rect.top <= top and bottom <= rect.bottom))
   var groups = List<List<Int>>()
