@@ -3,7 +3,7 @@
 //
 // Whatever takes an axis is written for rows, and handles columns by working on a turned copy.
 
-import mergegrid { Axis }
+import mergegrid { Area, Axis, Repair, Resize, Span }
 
 // The bottom row and the right column are just outside it.
 pub data Rect { top: Int, left: Int, bottom: Int, right: Int }
@@ -377,4 +377,38 @@ pub fn from_rows(rows: [List<Listed>]) -> (Model, List<List<Rect>>) {
 
   model.tidy()
   (model, places)
+}
+
+// The repairs that turned these rows into the model, in the order that NOTES.md gives.
+pub fn repairs_of(listed: [List<Listed>], model: Model, places: [List<Rect>]) -> List<Repair> {
+  var repairs = List<Repair>()
+  for row, cells in listed {
+    for index, cell in cells {
+      rect = places[row][index]
+      tall = Resize { row, index, axis: :rows, from: cell.height, to: rect.bottom - rect.top }
+      if tall.from < tall.to { repairs.push(:invalid_span(tall)) }
+      if tall.from > tall.to { repairs.push(:past_last_row(tall)) }
+      wide = Resize { row, index, axis: :columns, from: cell.width, to: rect.right - rect.left }
+      if wide.from < wide.to { repairs.push(:invalid_span(wide)) }
+      if wide.from > wide.to {
+        is_blocked = model.tile_at(row, rect.right) is some(tile) and tile.rect.top < row
+        repairs.push(if is_blocked { :overlap(wide) } else { :past_last_column(wide) })
+      }
+    }
+
+    var start = 0
+    for column in 0..=model.width {
+      if model.tile_at(row, column) is some(tile) and tile.text == "." { continue }
+      if start < column {
+        repairs.push(:gap(Area {
+          rows: Span { start: row, end: row + 1 },
+          columns: Span { start, end: column },
+        }))
+      }
+
+      start = column + 1
+    }
+  }
+
+  repairs
 }
