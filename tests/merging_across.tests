@@ -1,5 +1,5 @@
-import mergegrid { Area, Axis, Grid, OutOfBounds, Position, WouldTear }
-import ./pictures { area, grid_of, picture_of }
+import mergegrid { Area, Axis, Grid, OutOfBounds, Position }
+import ./pictures { area, grid_of, picture_of, torn_by }
 
 fn staff() -> Grid<Text> { grid_of("Staff < < / Ann Lee 31 / Bo Park 45 / Cy Diaz 28") }
 
@@ -67,37 +67,28 @@ test "a wide cell is combined once, and blanks are included" {
   expect asked == ["a,b", "c,,d"]
 }
 
-// The area of the cell that refuses a merge across. Nothing may be combined or changed.
-fn torn_by(grid: Grid<Text>, selection: Area, axis: Axis) -> Area? {
-  var merged = copy grid, calls = 0
-  _ = merged.merge_across(selection, axis, texts => {
-    calls += 1
-    texts.join("+")
-  }) catch WouldTear(torn) {
-    expect merged == grid and calls == 0
-    return torn.area
-  }
-
-  none
+// The area of the cell that refuses a merge across. Nothing may be combined first.
+fn blocker(grid: Grid<Text>, selection: Area, axis: Axis) -> Area? {
+  torn_by(grid, (edit merged) => merged.merge_across(selection, axis, _ => panic("it combined")))
 }
 
 test "a tall cell that's narrower than the selection refuses a merge by rows" {
   var grid = grid_of("Team Ann Lee / ^ Bo Park")
-  expect torn_by(grid, area(0, 0, 2, 3), :rows) == area(0, 0, 2, 1)
+  expect blocker(grid, area(0, 0, 2, 3), :rows) == area(0, 0, 2, 1)
   grid.merge_across(area(0, 1, 2, 3), :rows, texts => texts.join("+"))
   expect picture_of(grid) == "Team Ann+Lee < / ^ Bo+Park <"
 }
 
 test "a wide cell that's shorter than the expanded selection refuses a merge by columns" {
-  expect torn_by(grid_of("Staff < < / Ann Lee 31 / Bo Park 45"), area(0, 0, 3, 1), :columns)
+  expect blocker(grid_of("Staff < < / Ann Lee 31 / Bo Park 45"), area(0, 0, 3, 1), :columns)
     == area(0, 0, 1, 3)
-  expect torn_by(grid_of("a b c / d e f / g < h"), area(0, 0, 3, 3), :columns) == area(2, 0, 3, 2)
+  expect blocker(grid_of("a b c / d e f / g < h"), area(0, 0, 3, 3), :columns) == area(2, 0, 3, 2)
 }
 
 test "a refusal names the first such cell in reading order, along either axis" {
-  expect torn_by(grid_of("a b / c d / ^ e / f ^ / g h"), area(0, 0, 5, 2), :rows)
+  expect blocker(grid_of("a b / c d / ^ e / f ^ / g h"), area(0, 0, 5, 2), :rows)
     == area(1, 0, 3, 1)
-  expect torn_by(grid_of("a b c < / d < e f"), area(0, 0, 2, 4), :columns) == area(0, 2, 1, 4)
+  expect blocker(grid_of("a b c < / d < e f"), area(0, 0, 2, 4), :columns) == area(0, 2, 1, 4)
 }
 
 test "a cell that covers all of several lines stays, and its area is returned once" {

@@ -1,16 +1,5 @@
 import mergegrid { Axis, Grid, OutOfBounds, WouldTear }
-import ./pictures { area, grid_of, picture_of, prices }
-
-// The area of the cell that a move would tear. The grid has to be left as it was.
-fn torn_by(grid: Grid<Text>, axis: Axis, at: Int, count: Size, before: Int) -> mergegrid.Area? {
-  var moved = copy grid
-  _ = moved.move(axis, at, count, before) catch WouldTear(torn) {
-    expect moved == grid
-    return torn.area
-  }
-
-  none
-}
+import ./pictures { area, grid_of, picture_of, prices, torn_by }
 
 test "columns change places under a title that spans them all" {
   var grid = prices()
@@ -21,7 +10,7 @@ test "columns change places under a title that spans them all" {
 }
 
 test "a column can't be dropped inside a cell that doesn't cover it" {
-  expect torn_by(prices(), :columns, 2, 1, before: 1) == area(6, 0, 7, 2)
+  expect torn_by(prices(), (edit grid) => grid.move(:columns, 2, 1, before: 1)) == area(6, 0, 7, 2)
 }
 
 test "rows change places beside a tall cell, which keeps its content" {
@@ -33,9 +22,11 @@ test "rows change places beside a tall cell, which keeps its content" {
 }
 
 test "a refusal names the first cell in reading order that would be torn" {
-  expect torn_by(prices(), :rows, 2, 1, before: 5) == area(2, 0, 4, 1)
-  expect torn_by(grid_of("a b c < / d < e f"), :columns, 0, 1, before: 3) == area(0, 2, 1, 4)
-  expect torn_by(grid_of("a b / c ^ / ^ ^ / d e"), :rows, 2, 1, before: 4) == area(0, 1, 3, 2)
+  expect torn_by(prices(), (edit grid) => grid.move(:rows, 2, 1, before: 5)) == area(2, 0, 4, 1)
+  expect torn_by(grid_of("a b c < / d < e f"), (edit grid) => grid.move(:columns, 0, 1, before: 3))
+    == area(0, 2, 1, 4)
+  expect torn_by(grid_of("a b / c ^ / ^ ^ / d e"), (edit grid) => grid.move(:rows, 2, 1, before: 4))
+    == area(0, 1, 3, 2)
 }
 
 test "a run takes its tall cells along" {

@@ -1,62 +1,56 @@
 import mergegrid { Area, Grid, OutOfBounds, Position }
 import ./pictures { area, grid_of, picture_of }
 
-fn pasted(picture: Str, row: Int, column: Int, source: Str) -> Text {
+// The grid's picture after a paste, and the areas that the paste returns.
+fn pasted(picture: Str, row: Int, column: Int, source: Str) -> (Text, List<Area>) {
   var grid = grid_of(picture)
-  grid.paste(Position(row, column), grid_of(source))
-  picture_of(grid)
+  trimmed = grid.paste(Position(row, column), grid_of(source))
+  (picture_of(grid), trimmed)
 }
 
 test "a paste replaces the cells that it covers" {
-  expect pasted("a b c / d e f", 0, 1, "x < / y z") == "a x < / d y z"
-  expect pasted("a < / ^ ^", 0, 0, "w x / y z") == "w x / y z"
+  expect pasted("a b c / d e f", 0, 1, "x < / y z") == ("a x < / d y z", [])
+  expect pasted("a < / ^ ^", 0, 0, "w x / y z") == ("w x / y z", [])
 }
 
 test "a grid grows to fit a paste" {
-  expect pasted("a b / c d", 1, 1, "x < / ^ ^") == "a b . / c x < / . ^ ^"
-  expect pasted("a <", 1, 0, "x") == "a < / x ."
-  expect pasted("a / ^", 0, 1, "x") == "a x / ^ ."
+  expect pasted("a b / c d", 1, 1, "x < / ^ ^") == ("a b . / c x < / . ^ ^", [])
+  expect pasted("a <", 1, 0, "x") == ("a < / x .", [])
+  expect pasted("a / ^", 0, 1, "x") == ("a x / ^ .", [])
 }
 
 test "a cell that's partly covered is trimmed, and keeps its content" {
-  expect pasted("a < < <", 0, 2, "x y") == "a < x y"
-  expect pasted("a < < <", 0, 0, "x y") == "x y a <"
-  expect pasted("a < / ^ ^ / ^ ^", 0, 0, "x y") == "x y / a < / ^ ^"
-  expect pasted("a < < / ^ ^ ^", 0, 0, "x <") == "x < a / . < <"
-  expect pasted("a < < < / ^ ^ ^ ^ / ^ ^ ^ ^", 1, 1, "x y") == "a < < < / . x y . / . < < <"
+  expect pasted("a < < <", 0, 2, "x y") == ("a < x y", [area(0, 0, 1, 4)])
+  expect pasted("a < < <", 0, 0, "x y") == ("x y a <", [area(0, 0, 1, 4)])
+  expect pasted("a < / ^ ^ / ^ ^", 0, 0, "x y") == ("x y / a < / ^ ^", [area(0, 0, 3, 2)])
+  expect pasted("a < < / ^ ^ ^", 0, 0, "x <") == ("x < a / . < <", [area(0, 0, 2, 3)])
+  expect pasted("a < < < / ^ ^ ^ ^ / ^ ^ ^ ^", 1, 1, "x y")
+    == ("a < < < / . x y . / . < < <", [area(0, 0, 3, 4)])
 }
 
 test "a paste of one position replaces the content of a merged cell, which keeps its shape" {
-  expect pasted("Item Qty Price / Total < 28", 1, each(0, 1), "Sum") == "Item Qty Price / Sum < 28"
+  expect pasted("Item Qty Price / Total < 28", 1, each(0, 1), "Sum")
+    == ("Item Qty Price / Sum < 28", [])
   expect pasted("Nuts Pecan / ^ Almond / ^ Cashew", 1, 0, "Fruit")
-    == "Fruit Pecan / ^ Almond / ^ Cashew"
-}
-
-fn trimmed_by(picture: Str, row: Int, column: Int, source: Str) -> List<Area> {
-  var grid = grid_of(picture)
-  grid.paste(Position(row, column), grid_of(source))
+    == ("Fruit Pecan / ^ Almond / ^ Cashew", [])
 }
 
 test "a paste of one position trims nothing" {
-  expect trimmed_by("Item Qty Price / Total < 28", 1, each(0..=3), "Sum") == []
-  expect trimmed_by("Nuts Pecan / ^ Almond / ^ Cashew", 1, 0, "Fruit") == []
+  expect pasted("Item Qty Price / Total < 28", 1, each(0..=3), "Sum").1 == []
 }
 
 test "a larger paste returns the old area of a cell that it trims, but not of one that it covers" {
   invoice = "Item Qty Price / Total < 28"
-  expect pasted(invoice, 1, 1, "x y") == "Item Qty Price / Total x y"
-  expect trimmed_by(invoice, 1, 1, "x y") == [area(1, 0, 2, 2)]
-  expect pasted(invoice, 1, 0, "x y") == "Item Qty Price / x y 28"
-  expect trimmed_by(invoice, 1, 0, "x y") == []
+  expect pasted(invoice, 1, 1, "x y") == ("Item Qty Price / Total x y", [area(1, 0, 2, 2)])
+  expect pasted(invoice, 1, 0, "x y") == ("Item Qty Price / x y 28", [])
 }
 
 test "one paste can both trim a cell and grow the grid" {
-  expect pasted("a b / c ^", 1, 1, "x y") == "a b . / c x y"
-  expect trimmed_by("a b / c ^", 1, 1, "x y") == [area(0, 1, 2, 2)]
+  expect pasted("a b / c ^", 1, 1, "x y") == ("a b . / c x y", [area(0, 1, 2, 2)])
 }
 
 test "trimmed cells are in the reading order of their old areas, wherever the paste meets them" {
-  expect trimmed_by("a b c / d ^ ^ / e < ^ / ^ ^ ^", 2, 1, "x y")
+  expect pasted("a b c / d ^ ^ / e < ^ / ^ ^ ^", 2, 1, "x y").1
     == [area(0, 2, 4, 3), area(2, 0, 4, 2)]
 }
 

@@ -1,7 +1,7 @@
 // Lets a test write a grid as one line, such as "a < b / ^ ^ .". A slash ends a row, and a dot is a
 // blank cell. "<" continues a cell along its top row, and "^" continues the cell above.
 
-import mergegrid { Area, Grid, Position, Span, SpanningCell }
+import mergegrid { Area, Grid, OutOfBounds, Position, Span, SpanningCell, WouldTear }
 
 pub fn picture_of(grid: Grid<Text>) -> Text {
   List
@@ -51,4 +51,19 @@ pub fn area(top: Size, left: Size, bottom: Size, right: Size) -> Area {
 // A cell of the rows that are imported or saved.
 pub fn cell(content: Str, row_span: Int = 1, column_span: Int = 1) -> SpanningCell<Text> {
   SpanningCell<Text> { content, row_span, column_span }
+}
+
+// The area of the cell that refuses an edit, or none if it succeeds. A refusal has to leave the
+// grid as it was.
+pub fn torn_by<R>(
+  grid: Grid<Text>,
+  change: fn(edit Grid<Text>) -> R fails OutOfBounds | WouldTear,
+) -> Area? {
+  var edited = copy grid
+  _ = change(edit edited) catch WouldTear(torn) {
+    expect edited == grid
+    return torn.area
+  }
+
+  none
 }

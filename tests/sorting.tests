@@ -12,34 +12,39 @@ test "each group is sorted within itself, and then moves by its first row" {
   expect grid.sort(:rows, 2, 4, key_line: 2, :descending, text => text.to_int()) == [4, 5, 2, 3]
 }
 
-test "a tall cell gives its key to each of its rows" {
-  var grid = prices(), asked = List<Text>()
-  expect grid.sort(:rows, 2, 4, key_line: 0, :ascending, text => {
+// Sorts by text. Returns the lines' old numbers, and each text that a key was made from.
+fn sort_by_text(
+  edit grid: Grid<Text>,
+  axis: Axis,
+  at: Int,
+  count: Size,
+  key_line: Int,
+  order: SortOrder,
+) -> (List<Size>, List<Text>) {
+  var asked = List<Text>()
+  old_numbers = grid.sort(axis, at, count, key_line, order, text => {
     asked.push(text)
     some(copy text)
-  }) == [4, 5, 2, 3]
+  })
 
-  expect asked == ["Nuts", "Fruit"]
+  (old_numbers, asked)
 }
 
-test "a key is made once for a tall cell" {
-  var grid = grid_of("Nuts Pecan / ^ Almond / Fruit Apple"), asked = List<Text>()
-  expect grid.sort(:rows, 0, 3, key_line: 0, :ascending, text => {
-    asked.push(text)
-    some(copy text)
-  }) == [2, 0, 1]
+test "a tall cell makes one key, which each of its rows gets" {
+  var grid = prices()
+  expect sort_by_text(edit grid, :rows, 2, 4, key_line: 0, :ascending)
+    == ([4, 5, 2, 3], ["Nuts", "Fruit"])
 
-  expect asked == ["Nuts", "Fruit"]
+  grid = grid_of("Nuts Pecan / ^ Almond / Fruit Apple")
+  expect sort_by_text(edit grid, :rows, 0, 3, key_line: 0, :ascending)
+    == ([2, 0, 1], ["Nuts", "Fruit"])
 }
 
 test "a cell that covers the whole key line makes one key, even if it reaches beyond the run" {
-  var grid = grid_of("a 4 / ^ 3 / ^ 2 / ^ 1"), asked = List<Text>()
+  var grid = grid_of("a 4 / ^ 3 / ^ 2 / ^ 1")
   (at, count) = each((0, 4), (1, 2))
-  expect grid.sort(:rows, at, count, key_line: 0, each(SortOrder.all), text => {
-    asked.push(text)
-    some(copy text)
-  }) == List.filled_by(count, i => at + i)
-
+  (old_numbers, asked) = sort_by_text(edit grid, :rows, at, count, key_line: 0, each(SortOrder.all))
+  expect old_numbers == List.filled_by(count, i => at + i)
   expect asked == ["a"] and picture_of(grid) == "a 4 / ^ 3 / ^ 2 / ^ 1"
 }
 
@@ -145,20 +150,11 @@ test sorted {
   "a b 6 / ^ ^ 4 / ^ c 5 / ^ ^ 7 / d e 8", :descending => [4, 3, 2, 0, 1]
 }
 
-test "columns are sorted by a row" {
+test "columns are sorted by a row, with one key for each wide cell" {
   var grid = grid_of("Name Q2 < Q1 < / Ann 4 3 2 1")
-  expect grid.sort(:columns, 1, 4, key_line: 0, :ascending, text => text) == [3, 4, 1, 2]
+  expect sort_by_text(edit grid, :columns, 1, 4, key_line: 0, :ascending)
+    == ([3, 4, 1, 2], ["Q2", "Q1"])
   expect picture_of(grid) == "Name Q1 < Q2 < / Ann 2 1 4 3"
-}
-
-test "a wide cell makes one key for its columns" {
-  var grid = grid_of("Name Q2 < Q1 < / Ann 4 3 2 1"), asked = List<Text>()
-  expect grid.sort(:columns, 1, 4, key_line: 0, :ascending, text => {
-    asked.push(text)
-    some(copy text)
-  }) == [3, 4, 1, 2]
-
-  expect asked == ["Q2", "Q1"]
 }
 
 test "a key can be a tuple, and can borrow from the content" {
