@@ -2,9 +2,14 @@ import mergegrid { Grid, OutOfBounds, SpanningCell, TooLarge }
 import system
 import ./pictures { cell, picture_of }
 
-// The grid's picture, and then a line for each repair.
-fn built(rows: [List<SpanningCell<Text>>], max_positions: Size = system.no_limit) -> List<Text> {
-  (grid, repairs) = Grid<Text>.from_rows(rows, ".", max_positions)
+// The grid's picture, and then a line for each repair. If no limit is given, from_rows uses its
+// own.
+fn built(rows: [List<SpanningCell<Text>>], max_positions: Size? = none) -> List<Text> {
+  (grid, repairs) = match max_positions {
+    some(limit) => Grid<Text>.from_rows(rows, ".", limit)
+    none => Grid<Text>.from_rows(rows, ".")
+  }
+
   [picture_of(grid)] + repairs.map(repair => "{repair}")
 }
 
@@ -199,7 +204,7 @@ test "a grid that would be too large is refused before it's allocated" {
   expect Grid<Text>.from_rows(rows, ".", max_positions: 6) succeeds
   expect Grid<Text>.from_rows(rows, ".", max_positions: 5) fails TooLarge { max_positions: 5 }
   expect Grid<Text>.from_rows([[cell("a", 1, 1 << 40)]], ".", 1000) fails TooLarge { .. }
-  expect built([[cell("a"), cell("b", 1, Int.max_value())]]) fails TooLarge { .. }
+  expect built([[cell("a"), cell("b", 1, Int.max_value())]], system.no_limit) fails TooLarge { .. }
 }
 
 fn width_with_no_limit_given(span: Int) -> Size {
@@ -217,8 +222,8 @@ test "with no limit given, one huge span is refused" {
 
 test "a cell that's pushed far to the right is refused, with no memory spent on reaching it" {
   rows: List<List<SpanningCell<Text>>> = [[cell("e", 1, 1_000_000_000_000), cell("f")]]
-  expect Grid<Text>.from_rows(rows, ".", 1_000_000) fails TooLarge { max_positions: 1_000_000 }
-  expect Grid<Text>.from_rows(rows, ".") fails TooLarge { max_positions: 10_000_000 }
+  expect built(rows, 1_000_000) fails TooLarge { max_positions: 1_000_000 }
+  expect built(rows) fails TooLarge { max_positions: 10_000_000 }
 }
 
 test "a refusal says why" {
