@@ -3,13 +3,7 @@
 # to. It takes over a minute with an empty cache. Run it from the project's top.
 set -eu
 
-package=$PWD
-project=$(mktemp -d)
-trap 'rm -rf "$project"' EXIT
-cd "$project"
-
-stet new . tool empty
-stet add "$package" docs/mergegrid
+. test/support/importer_project.sh
 
 cat > src/main.stet <<'END'
 import docs/mergegrid { Grid, Position }

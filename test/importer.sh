@@ -3,13 +3,7 @@
 # generic code again, and can fail even though this project's own proofs pass.
 set -eu
 
-package=$PWD
-project=$(mktemp -d)
-trap 'rm -rf "$project"' EXIT
-cd "$project"
-
-stet new . tool empty
-stet add "$package" docs/mergegrid > added.txt 2>&1 || { cat added.txt; exit 1; }
+. test/support/importer_project.sh
 if grep 'may not terminate' added.txt; then exit 1; fi
 
 cat > src/main.stet <<'END'
