@@ -49,6 +49,7 @@ pub fn Grid.from_rows(
       every area in placed.areas[later] { grid.is_unmerged(area) }
     }
 
+    // A gap is never written to, so it keeps the blank that it began with.
     invariant every p: Position {
       if grid.has(p) and not placement.covers(placed.areas, p) { grid.is_fresh(p) }
     }

@@ -120,8 +120,10 @@ proof fn inner_cell_stays_together(
       spec i = sources[a - run.start]
       spec k = sources[c - run.start]
 
-      // Different ranks would have a seam between them, and there's none inside the cell.
+      // Different ranks would have a seam between them.
       seam_between(ranks, run, ties, min(i, k), max(i, k))
+
+      // There's none inside the cell.
       prove ranks[i] == ranks[k]
     }
   }
